@@ -1,0 +1,13 @@
+// What a farm records: milkings, samples from cows and the buyer's collections.
+
+// The name or number that the farm knows a cow by. It's compared exactly as it's spelled.
+pub type Cow = Text where not it.is_empty(), "can't be blank"
+
+// A volume, exact to the millilitre.
+pub type Litres = Decimal(3)
+
+// The volume of one milking or collection. The limit is far above any real tank, and keeps the
+// arithmetic exact.
+pub type Volume = Litres where 0 <= it <= 1_000_000
+
+pub data Milking { cow: Cow, time: Moment, litres: Volume, withhold: Bool }
