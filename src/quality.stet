@@ -3,7 +3,7 @@
 // Fat or protein. Zero is ruled out, here and for cells, since no milk has it. In a record it would
 // stand for a failed test, and it would wipe out a geometric mean.
 pub type Percent = Hundredths where 0.01 <= it <= 100
-type Hundredths = Decimal(2)
+pub type Hundredths = Decimal(2)
 
 // Thousands of cells in a millilitre. At the limit, the milk would be nothing but cells.
 pub type CellCount = Int where 1 <= it <= 1_000_000
