@@ -1,13 +1,13 @@
 // The ways to average a measure. Each is worked out exactly and rounded once, to the nearest level
 // with halves going up, so a result on a band's limit doesn't depend on floating point.
 import big { Nat, power }
-import ./milk { Volume }
+import ./milk { Litres }
 import ./quality { Level }
 
 pub type Average = arithmetic | volume_weighted | geometric
 
 // An amount of milk, and its level of one measure.
-pub data Portion { litres: Volume, level: Level }
+pub data Portion { litres: Litres, level: Level } where litres >= 0
 
 // Whether `mean` is `total / weight`, rounded to the nearest whole number with halves going up.
 pub spec fn is_rounded(mean: Int, total: Int, weight: Int) -> Bool {
@@ -44,7 +44,7 @@ pub fn Average.of(self, portions: [Portion]) -> Level {
   match self {
     :arithmetic => rounded_mean(portions.sum(portion => i128(portion.level)), portions.size)
     :volume_weighted => rounded_mean(
-      portions.sum(portion => i128(portion.litres.units * portion.level)),
+      portions.sum(portion => i128(portion.litres.units) * portion.level),
       portions.sum(portion => i128(portion.litres.units)),
     )
     :geometric => geometric_mean(portions)

@@ -1,4 +1,5 @@
 // What a farm records: milkings, samples from cows and the buyer's collections.
+import ./quality { Readings }
 
 // The name or number that the farm knows a cow by. It's compared exactly as it's spelled.
 pub type Cow = Text where not it.is_empty(), "can't be blank"
@@ -11,3 +12,7 @@ pub type Litres = Decimal(3)
 pub type Volume = Litres where 0 <= it <= 1_000_000
 
 pub data Milking { cow: Cow, time: Moment, litres: Volume, withhold: Bool }
+
+// A collection empties the tank, even if the lab has given no results for it yet.
+pub data Collection { time: Moment, litres: Volume, readings: Readings }
+  where litres > 0, "a collection can't be of 0 litres"
