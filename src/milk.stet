@@ -13,6 +13,8 @@ pub type Volume = Litres where 0 <= it <= 1_000_000
 
 pub data Milking { cow: Cow, time: Moment, litres: Volume, withhold: Bool }
 
+pub data Sample { cow: Cow, time: Moment, readings: Readings }
+
 // A collection empties the tank, even if the lab has given no results for it yet.
 pub data Collection { time: Moment, litres: Volume, readings: Readings }
   where litres > 0, "a collection can't be of 0 litres"
