@@ -1,0 +1,122 @@
+// The library's way in: turns a farm's records into a forecast for its next tank.
+import ./average { Average, Portion, is_rounded }
+import ./buyer { Terms }
+import ./grading { Grade, Grading, is_grade }
+import ./herd { Freshness, Herd, estimate_herd }
+import ./milk { Collection, Cow, Milking, Sample }
+import ./quality { Level, Measure, Quality }
+import ./tank { Tank }
+
+// The lists may be in any order, and may go back as far as you like.
+pub data Records { milkings: List<Milking>, samples: List<Sample>, collections: List<Collection> }
+
+// A record that's listed twice would be counted twice, and of two copies of a milking, only one
+// might carry the mark for withholding.
+pub type Repeated = milking(cow: Cow, time: Moment) | collection(time: Moment)
+
+pub const default_max_sample_age = 24h * 42
+
+pub type Forecast {
+  pub readonly now: Moment,
+  pub readonly last_collection: Moment?,
+  pub readonly milkings: List<Milking>,  // Those after the last collection, up to `now`.
+  pub readonly herd: Herd,               // Has every cow with unmarked milk in `milkings`.
+  pub readonly grading: Grading,
+  pub readonly future_records: Size,  // How many were left out for being dated after `now`.
+}
+
+// An empty tank has no grade.
+pub data Outcome { tank: Tank, grade: Grade? }
+
+// Fails with Repeated, or with herd.NoEvidence.
+pub fn Forecast.new(
+  records: Records,
+  terms: Terms,
+  now: Moment,
+  max_sample_age: Duration = default_max_sample_age,
+) -> Forecast {
+  claim if succeeds {
+    result.milkings == records.milkings.filter(milking => is_uncollected(milking, records, now))
+  }
+
+  samples = records.samples.filter(sample => sample.time <= now)
+  collections = records.collections.filter(collection => collection.time <= now)
+  last_collection = collections.map(collection => collection.time).max()
+  milkings = records.milkings.filter(milking => {
+    milking.time <= now and (last_collection is not some(emptied) or milking.time > emptied)
+  })
+
+  refuse_repeats(milkings, collections)
+
+  cows = Set.of(milkings.filter(milking => not milking.withhold).map(milking => milking.cow)).keys()
+  herd = estimate_herd(cows, samples, collections, Freshness { now, max_age: max_sample_age })
+  future_records = records.milkings.count(milking => milking.time > now)
+    + (records.samples.size - samples.size)
+    + (records.collections.size - collections.size)
+
+  grading = Grading(terms, collections)
+  Forecast { now, last_collection, milkings, herd, grading, future_records }
+}
+
+spec fn is_uncollected(milking: Milking, records: Records, now: Moment) -> Bool {
+  milking.time <= now
+    and every collection in records.collections { not (milking.time <= collection.time <= now) }
+}
+
+fn refuse_repeats(milkings: [Milking], collections: [Collection]) {
+  var seen = Set<Repeated>()
+  for record in milkings.map(milking => Repeated.milking(milking.cow, milking.time))
+      + collections.map(collection => Repeated.collection(collection.time)) {
+    if seen.has(record) { fail record }
+    seen.add(record)
+  }
+}
+
+// Works out the tank from its milkings, with all the milk of `diverted_cows` kept separate.
+pub fn Forecast.outcome(self, diverted_cows: [Cow] = []) -> Outcome {
+  claim is_outcome(result, self, diverted_cows)
+
+  tank = Tank.fill(@milkings, diverted_cows)
+  if tank.litres <= 0 { return Outcome { tank, grade: none } }
+
+  quality = Quality.from_levels(measure => mixed_level(tank.milkings, @herd, measure))
+  Outcome { grade: @grading.grade(tank.litres, quality), tank }
+}
+
+// Cells mix by volume just as fat and protein do, whatever rule the buyer then averages them by.
+fn mixed_level(milkings: [Milking], herd: Herd, measure: Measure) -> Level {
+  claim is_mix(result, milkings, herd, measure)
+
+  Average.volume_weighted.of(milkings.map(milking => {
+    estimates = herd.get(milking.cow) else panic("a cow with unmarked milk has been estimated")
+    Portion { litres: milking.litres, level: estimates.get(measure).level }
+  }))
+}
+
+spec fn is_mix(level: Int, milkings: [Milking], herd: Herd, measure: Measure) -> Bool {
+  is_rounded(
+    level,
+    milkings.sum(milking => milking.litres.units * level_of(milking.cow, herd, measure)),
+    milkings.sum(milking => milking.litres.units),
+  )
+}
+
+spec fn level_of(cow: Cow, herd: Herd, measure: Measure) -> Int {
+  if herd.get(cow) is some(estimates) { estimates.get(measure).level } else { 0 }
+}
+
+// Whether `outcome` is what comes of diverting these cows, from the milkings through to the band.
+pub spec fn is_outcome(outcome: Outcome, forecast: Forecast, diverted_cows: [Cow]) -> Bool {
+  tank = outcome.tank
+  tank.milkings == forecast.milkings.filter(
+    milking => not milking.withhold and not diverted_cows.has(milking.cow)
+  )
+    and tank.litres + tank.diverted == forecast.milkings.sum(milking => milking.litres)
+    and match outcome.grade {
+      some(grade) => is_mix(grade.tank.fat.units, tank.milkings, forecast.herd, :fat)
+        and is_mix(grade.tank.protein.units, tank.milkings, forecast.herd, :protein)
+        and is_mix(grade.tank.cells, tank.milkings, forecast.herd, :cells)
+        and is_grade(grade, forecast.grading, tank.litres)
+      none => tank.litres == 0
+    }
+}

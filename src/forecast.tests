@@ -1,0 +1,74 @@
+import ./farms { TestCow, farm, hour, now, simple_terms }
+import ./herd { NoEvidence }
+import ./milk { Litres }
+import ./quality { Readings }
+
+const two_cows = farm([
+  TestCow { name: "Anna", litres: 300, fat: 4.00, protein: 3.40, cells: 100 },
+  TestCow { name: "Bertha", litres: 100, fat: 5.00, protein: 3.80, cells: 900 },
+])
+
+fn outcome_of(records: Records, diverted_cows: [Cow] = []) -> Outcome {
+  Forecast(records, simple_terms, now).outcome(diverted_cows)
+}
+
+test "each cow counts in proportion to her milk" {
+  grade = outcome_of(two_cows).grade
+  expect grade?.tank == Quality { fat: 4.25, protein: 3.50, cells: 300 }
+  expect grade?.band == 1
+  expect outcome_of(two_cows, ["Anna"]).grade?.tank.cells == 900
+}
+
+test "marked milk doesn't touch the grade, and needs no sample" {
+  var records = copy two_cows
+  records.milkings.push(Milking { cow: "Bertha", time: hour(20), litres: 500, withhold: true })
+  records.milkings.push(Milking { cow: "Clara", time: hour(20), litres: 0.5, withhold: true })
+
+  outcome = outcome_of(records)
+  expect outcome.grade == outcome_of(two_cows).grade
+  expect (outcome.tank.litres, outcome.tank.diverted) == (400, 500.5)
+}
+
+test "unmarked milk that nothing is known about is refused" {
+  var records = copy two_cows
+  records.milkings.push(Milking { cow: "Clara", time: hour(20), litres: 1, withhold: false })
+  expect outcome_of(records) fails NoEvidence { cow: "Clara", measure: :fat }
+}
+
+test "the tank has what was milked after the last collection, up to now" {
+  var records = copy two_cows
+  for (time, litres) in [(hour(0), 1), (hour(0) + 1s, 2), (now, 4), (now + 1s, 8)] {
+    records.milkings.push(Milking { cow: "Anna", time, litres: Litres(litres), withhold: false })
+  }
+
+  expect outcome_of(records).tank.litres == 406
+}
+
+test "records from the future are counted and left out" {
+  var records = copy two_cows
+  later = now + 1s
+  records.milkings.push(Milking { cow: "Anna", time: later, litres: 9, withhold: false })
+  records.samples.push(Sample { cow: "Anna", time: later, readings: Readings { cells: 9000 } })
+  records.collections.push(Collection { time: later, litres: 400, readings: Readings {} })
+
+  expect Forecast(records, simple_terms, now).future_records == 3
+  expect outcome_of(records) == outcome_of(two_cows)
+}
+
+test "a tank with no milk has no grade" {
+  expect outcome_of(farm([])).grade is none
+  expect outcome_of(farm([TestCow { name: "Anna", litres: 0 }])).grade is none
+  expect outcome_of(farm([TestCow { name: "Anna", withhold: true }])).grade is none
+  expect outcome_of(two_cows, ["Anna", "Bertha"]).grade is none
+}
+
+test "a milking that's listed both marked and unmarked is refused" {
+  var records = copy two_cows
+  records.milkings.push(Milking { ..records.milkings[0], withhold: true })
+  expect outcome_of(records) fails Repeated.milking("Anna", _)
+}
+
+test "a collection that's listed twice is refused" {
+  records = Records { ..two_cows, collections: two_cows.collections + two_cows.collections }
+  expect outcome_of(records) fails Repeated.collection(_)
+}
