@@ -1,4 +1,5 @@
 // The buyer's terms: how each measure is averaged, and what each band asks of the averages.
+import json { Json }
 import ./average { Average }
 import ./quality { ByMeasure, CellCount, Level, Measure, Percent, Quality }
 
@@ -17,6 +18,8 @@ pub data Band {
 pub type BandName = Text where not it.is_blank(), "can't be blank"
 
 pub data Terms { averaging: ByMeasure<Rule>, bands: Bands }
+
+Terms is Json
 
 // Bands in the wrong order would quietly give every tank the easiest one, so they're refused.
 pub type Bands = List<Band>
