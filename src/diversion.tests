@@ -1,0 +1,79 @@
+import ./farms { TestCow, farm, hour, now, simple_terms }
+import ./milk { Milking }
+import ./quality { Readings }
+
+const anna = TestCow { name: "Anna" }
+
+fn forecast_for(cows: [TestCow]) -> Forecast { Forecast(farm(cows), simple_terms, now) }
+
+fn lists(advice: Advice) -> List<(Size, List<Cow>)> {
+  advice.diversions.map(diversion => (diversion.band, diversion.cows))
+}
+
+const two_high_counts = [
+  anna,
+  TestCow { name: "Bertha", cells: 2000 },
+  TestCow { name: "Clara", cells: 600 },
+]
+
+test "each better band gets its own list, within the limit on cows" {
+  forecast = forecast_for(two_high_counts)
+  expect lists(suggest(forecast)) == [(0, ["Bertha", "Clara"]), (1, ["Bertha"])]
+  expect lists(suggest(forecast, max_cows: 1)) == [(1, ["Bertha"])]
+  expect suggest(forecast, max_cows: 0) == Advice { diversions: [], is_complete: true }
+}
+
+test "a list that reaches two bands is given once, for the better one" {
+  expect lists(suggest(forecast_for([anna, TestCow { name: "Bertha", cells: 2000 }])))
+    == [(0, ["Bertha"])]
+}
+
+test "the worst cow for cells stays in if the band needs her fat" {
+  forecast = forecast_for([
+    TestCow { name: "Anna", litres: 800, fat: 4.10, cells: 100 },
+    TestCow { name: "Bertha", fat: 6.00, cells: 500 },
+    TestCow { name: "Clara", fat: 4.10, cells: 450 },
+  ])
+
+  expect lists(suggest(forecast)) == [(0, ["Clara"])]
+}
+
+test "of two cows that would do, the one with less milk goes" {
+  forecast = forecast_for([
+    TestCow { name: "Anna", litres: 800 },
+    TestCow { name: "Bertha", litres: 100, cells: 500 },
+    TestCow { name: "Clara", litres: 99, cells: 400 },
+  ])
+
+  expect lists(suggest(forecast)) == [(0, ["Clara"])]
+}
+
+test "a tie doesn't depend on the order of the records" {
+  var cows = [
+    TestCow { name: "Anna", litres: 800 },
+    TestCow { name: "Bertha", cells: 400 },
+    TestCow { name: "Clara", cells: 400 },
+  ]
+  cows.swap(each(0..3), each(0..3))
+
+  expect lists(suggest(forecast_for(cows))) == [(0, ["Bertha"])]
+}
+
+test "nothing is suggested for the best band, an empty tank or a hopeless one" {
+  cows: List<TestCow> =
+    each([anna], [], [TestCow { name: "Anna", cells: 900 }, TestCow { name: "Bertha", cells: 900 }])
+
+  expect suggest(forecast_for(cows)) == Advice { diversions: [], is_complete: true }
+}
+
+test "a cow that was never sampled isn't suggested" {
+  var records = farm([anna])
+  records.milkings.push(Milking { cow: "Bertha", time: hour(9), litres: 100, withhold: false })
+  records.collections[0].readings = Readings { fat: 4.40, protein: 3.50, cells: 900 }
+  expect suggest(Forecast(records, simple_terms, now)).diversions.is_empty()
+}
+
+test "a search that runs out of steps says so" {
+  expect suggest(forecast_for(two_high_counts), search_steps: 1)
+    == Advice { diversions: [], is_complete: false }
+}

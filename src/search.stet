@@ -1,0 +1,133 @@
+// Proposes the cows to divert for one band. It works on each cow's totals to be quick, so nothing
+// here is trusted: diversion.stet recalculates the tank from the milkings before it says anything.
+import ./average { rounded_mean }
+import ./buyer { Band }
+import ./forecast { Forecast }
+import ./grading { Window }
+import ./herd { Estimate }
+import ./milk { Cow, Litres }
+import ./quality { ByMeasure, Level, Measure }
+import ./subset { Budget, Goal, cheapest }
+
+// All that one cow gives to the tank.
+data Share { cow: Cow, millilitres: Size, estimates: ByMeasure<Estimate> }
+
+// Some milk. Each amount is a level multiplied by millilitres, so that blends can be subtracted.
+data Blend { millilitres: Int, amounts: ByMeasure<i128> }
+
+fn Blend.of(shares: [Share]) -> Blend {
+  Blend {
+    millilitres: shares.sum(share => share.millilitres),
+    amounts: ByMeasure {
+      fat: shares.sum(share => share.amount(:fat)),
+      protein: shares.sum(share => share.amount(:protein)),
+      cells: shares.sum(share => share.amount(:cells)),
+    },
+  }
+}
+
+fn Share.amount(self, measure: Measure) -> i128 {
+  i128(@millilitres) * @estimates.get(measure).level
+}
+
+// Returns the fewest cows whose diversion meets `band`, and of those lists, the one that loses the
+// least milk. It never empties the tank.
+pub fn shortest_list(
+  forecast: Forecast,
+  band: Band,
+  max_cows: Size,
+  edit budget: Budget,
+) -> List<Cow>? {
+  shares = shares_of(forecast)
+  tank = Blend.of(shares)
+
+  // Nobody should pour away a cow's milk on the strength of the stand-in values alone.
+  candidates = shares.filter(share => {
+    Measure.all.any(measure => share.estimates.get(measure).source is not :last_tank)
+  })
+
+  volumes = candidates.map(share => share.millilitres)
+  rising = volumes.sorted()
+  for count in 1..=min(max_cows, min(candidates.size, shares.size - 1)) {
+    least_left = tank.millilitres - rising.last_items(count).sum()
+    most_left = tank.millilitres - rising.first_items(count).sum()
+
+    var goals = List<Goal>()
+    for measure in Measure.all {
+      window = forecast.grading.windows.get(measure)
+      level = worst_level(measure, band, window, [least_left, most_left])
+      goals.push(goal_for(measure, level, tank, candidates))
+    }
+
+    // allow(slow-guard): it checks the sizes of three goals, once for each length of list.
+    found = cheapest(count, volumes, goals, edit budget, chosen => {
+      reaches(band, forecast, tank, Blend.of(chosen.map(at => candidates[at])))
+    })
+
+    if found is some(chosen) { return chosen.sorted().map(at => candidates[at].cow) }
+    if budget.ran_out { break }
+  }
+
+  none
+}
+
+// These are in order of name, so that the order of the records can't decide a tie.
+fn shares_of(forecast: Forecast) -> List<Share> {
+  var totals = Map<Cow, Size>()
+  for milking in forecast.milkings {
+    if not milking.withhold and milking.litres > 0 {
+      totals.get_or_insert(milking.cow, 0) += milking.litres.units
+    }
+  }
+
+  shares = totals.map((cow, millilitres) => {
+    estimates = forecast.herd.get(cow) else panic("a cow with unmarked milk has been estimated")
+    Share { cow, millilitres, estimates }
+  })
+
+  shares.sorted_by(share => share.cow[..])
+}
+
+// Returns the worst level of the tank that the band allows at one of these volumes, or the best
+// level if it allows none. A rolling average moves only one way as the tank's level rises, and
+// likewise as its volume does, so no volume between them allows a worse level.
+fn worst_level(measure: Measure, band: Band, window: Window, millilitres: [Int]) -> Level {
+  var best: Int = if measure.more_is_better { measure.highest } else { 1 }
+  var too_bad: Int = if measure.more_is_better { 0 } else { measure.highest + 1 }
+  while (best - too_bad).abs() > 1 {
+    middle = (best + too_bad) / 2
+    is_allowed = millilitres.any(volume => {
+      band.allows(measure, window.average_with(Litres.units(volume), middle))
+    })
+
+    if is_allowed { best = middle } else { too_bad = middle }
+  }
+
+  best
+}
+
+// The goal that what's left in the tank rounds to `level` or better.
+fn goal_for(measure: Measure, level: Level, tank: Blend, candidates: [Share]) -> Goal {
+  Goal {
+    start: margin(measure, level, tank.amounts.get(measure), tank.millilitres),
+    gains: candidates.map(
+      share => -margin(measure, level, share.amount(measure), share.millilitres)
+    ),
+  }
+}
+
+// Twice the amount by which some milk beats the point at which it would round to a worse level.
+fn margin(measure: Measure, level: Level, amount: i128, millilitres: Int) -> i128 {
+  excess = amount - i128(millilitres) * level
+  2 * (if measure.more_is_better { excess } else { -excess }) + millilitres
+}
+
+// The goals let through a few choices that just miss the band, and this turns them away.
+fn reaches(band: Band, forecast: Forecast, tank: Blend, diverted: Blend) -> Bool {
+  left = tank.millilitres - diverted.millilitres
+  Measure.all.all(measure => {
+    level = rounded_mean(tank.amounts.get(measure) - diverted.amounts.get(measure), left)
+    window = forecast.grading.windows.get(measure)
+    band.allows(measure, window.average_with(Litres.units(left), level))
+  })
+}
