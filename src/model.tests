@@ -1,0 +1,203 @@
+// Compares the whole library with a slow model that's written from the spec and shares none of its
+// code. The farms are random, with values close to the bands' limits.
+import random { Rng }
+import ./average { Average }
+import ./buyer { Band, Rule, Terms }
+import ./diversion { suggest }
+import ./farms { hour, now }
+import ./forecast { Forecast, Records }
+import ./milk { Collection, Cow, Litres, Milking, Sample }
+import ./quality { ByMeasure, Hundredths, Readings }
+
+const names: List<Cow> = ["a", "b", "c", "d", "e", "f", "g"]
+
+const bands = [
+  Band { name: "Best", min_fat: 4.32, min_protein: 3.51, max_cells: 190 },
+  Band { name: "Rich", min_fat: 4.34 },
+  Band { name: "Good", min_protein: 3.48, max_cells: 230 },
+]
+
+fn random_readings(edit rng: Rng, spread: Int) -> Readings {
+  fat = Hundredths.units(430 - spread + rng.below(2 * spread))
+  protein = Hundredths.units(350 - spread + rng.below(2 * spread))
+  cells = 200 - 5 * spread + rng.below(10 * spread)
+  Readings {
+    fat: if rng.below(6) > 0 { fat } else { none },
+    protein: if rng.below(6) > 0 { protein } else { none },
+    cells: if rng.below(6) > 0 { cells } else { none },
+  }
+}
+
+fn random_records(edit rng: Rng) -> Records {
+  oldest = Readings { fat: 4.30, protein: 3.50, cells: 200 }
+  var collections: List<Collection> = [
+    Collection { time: hour(-500), litres: 90, readings: oldest },
+  ]
+  for day in 0..rng.below(5) {
+    litres = Litres(20 + rng.below(200))
+    readings = random_readings(edit rng, 5)
+    collections.push(Collection { time: hour(-24 * day), litres, readings })
+  }
+
+  var milkings = List<Milking>(), samples = List<Sample>()
+  for cow in names[..1 + rng.below(names.size)] {
+    for round in 0..rng.below(5) {
+      litres = Litres.units(rng.below(5) * 4001)
+      milkings.push(Milking {
+        cow,
+        time: hour(75 - 25 * round),
+        litres,
+        withhold: rng.below(8) == 0,
+      })
+    }
+
+    for round in 0..rng.below(5) {
+      samples.push(Sample {
+        cow,
+        time: hour(-900 + 330 * round),
+        readings: random_readings(edit rng, 35),
+      })
+    }
+  }
+
+  rng.shuffle(edit milkings)
+  rng.shuffle(edit samples)
+  rng.shuffle(edit collections)
+  Records { milkings, samples, collections }
+}
+
+fn random_rule(edit rng: Rng) -> Rule {
+  Rule { average: Average.all[rng.below(3)], collections: 1 + rng.below(4) }
+}
+
+// The model has fat, protein and cells at positions 0, 1 and 2.
+fn reading(readings: Readings, measure: Int) -> Int? {
+  [readings.fat?.units, readings.protein?.units, readings.cells][measure]
+}
+
+// The volume and value of each past collection that has a result, newest first.
+fn past_results(records: Records, measure: Int) -> List<(Int, Int)> {
+  records.collections.sorted_by(collection => now - collection.time).filter_map(collection => {
+    (collection.litres.units, try reading(collection.readings, measure))
+  })
+}
+
+fn own_samples(records: Records, cow: Cow) -> List<Sample> {
+  records.samples.filter(sample => sample.cow == cow and sample.time <= now)
+}
+
+fn cow_value(records: Records, cow: Cow, measure: Int) -> Int {
+  oldest_first = own_samples(records, cow).sorted_by(sample => sample.time)
+  oldest_first.filter_map(sample => reading(sample.readings, measure)).last()
+    else past_results(records, measure)[0].1
+}
+
+// Floats are good enough here: a quotient of exactly one half is exact, and a root is never one.
+fn model_average(average: Average, values: [(Int, Int)]) -> Int {
+  mean = match average {
+    :arithmetic => F64(values.sum(value => value.1)) / F64(values.size)
+    :volume_weighted =>
+      F64(values.sum(value => value.0 * value.1)) / F64(values.sum(value => value.0))
+    :geometric => (values.sum(value => F64(value.1).ln()) / F64(values.size)).exp()
+  }
+
+  mean.round().to_int() else panic("an average is finite")
+}
+
+// The band is 3 if none is met, and `rolling` is empty if the tank is.
+data ModelTank { kept: Int, diverted: Int, rolling: List<Int>, band: Int }
+
+fn model_tank(records: Records, rules: [Rule], cows: [Cow]) -> ModelTank {
+  milked = records.milkings.filter(milking => {
+    milking.time <= now and records.collections.all(collection => collection.time < milking.time)
+  })
+
+  in_tank = milked.filter(milking => not (milking.withhold or cows.has(milking.cow)))
+  kept = in_tank.sum(milking => milking.litres.units)
+  diverted = milked.sum(milking => milking.litres.units) - kept
+  if kept == 0 { return ModelTank { kept, diverted, rolling: [], band: 3 } }
+
+  rolling = List.filled_by(3, measure => {
+    mixed = in_tank.map(milking => (milking.litres.units, cow_value(records, milking.cow, measure)))
+    var window = past_results(records, measure)
+    window.insert(0, (kept, model_average(:volume_weighted, mixed)))
+    model_average(rules[measure].average, window.first_items(rules[measure].collections))
+  })
+
+  is_met = [
+    rolling[0] >= 432 and rolling[1] >= 351 and rolling[2] <= 190,
+    rolling[0] >= 434,
+    rolling[1] >= 348 and rolling[2] <= 230,
+  ]
+
+  ModelTank { kept, diverted, rolling, band: is_met.find(true) else 3 }
+}
+
+fn real_tank(forecast: Forecast, cows: [Cow]) -> ModelTank {
+  outcome = forecast.outcome(cows)
+  ModelTank {
+    kept: outcome.tank.litres.units,
+    diverted: outcome.tank.diverted.units,
+    rolling: outcome.grade.map(grade => {
+      copy [grade.rolling.fat.units, grade.rolling.protein.units, grade.rolling.cells][..]
+    }) else [],
+    band: outcome.grade?.band else 3,
+  }
+}
+
+// Returns how many diversions were suggested.
+fn compare_with_model(seed: u64) -> Size {
+  var rng = random.new(seed)
+  records = random_records(edit rng)
+  rules = [random_rule(edit rng), random_rule(edit rng), random_rule(edit rng)]
+  averaging = ByMeasure { fat: rules[0], protein: rules[1], cells: rules[2] }
+  forecast = Forecast(records, Terms { averaging, bands: copy bands[..] }, now)
+  likely = model_tank(records, rules, [])
+  expect real_tank(forecast, []) == likely
+
+  // Try every list of sampled cows, and keep the lowest cost of getting into each band.
+  max_cows = rng.below(6)
+  sampled =
+    names.filter(cow => own_samples(records, cow).any(sample => sample.readings != Readings {}))
+  var costs = Map<Int, List<(Int, Int)>>()
+  for bits in 0..(1 << sampled.size) {
+    cows = List
+      .filled_by(sampled.size, at => at)
+      .filter(at => ((bits >> at) & 1) == 1)
+      .map(at => sampled[at])
+    if cows.size > max_cows { continue }
+    tank = model_tank(records, rules, cows)
+    costs.get_or_insert(tank.band, []).push((cows.size, tank.diverted))
+  }
+
+  advice = suggest(forecast, max_cows)
+  expect advice.is_complete
+
+  var suggested = List<(Int, (Int, Int))>()
+  for diversion in advice.diversions {
+    tank = model_tank(records, rules, diversion.cows)
+    expect tank == real_tank(forecast, diversion.cows)
+    expect tank.band == diversion.band < likely.band
+    expect diversion.cows.all(cow => sampled.has(cow))
+    expect costs.get(tank.band)?.min() == (diversion.cows.size, tank.diverted)
+    suggested.push((tank.band, (diversion.cows.size, tank.diverted)))
+  }
+
+  // A band may only go without a list if a better band's list costs no more.
+  for band in 0..likely.band {
+    cost = costs.get(band)?.min() else continue
+    expect suggested.any(((reached, spent)) => reached <= band and spent <= cost)
+  }
+
+  advice.diversions.size
+}
+
+test "a generated farm gets the model's forecast, and the cheapest lists" (seed: u64) {
+  _ = compare_with_model(seed)
+}
+
+test "so do 5,000 fixed farms, hundreds of which need a diversion" {
+  var diversions = 0
+  for seed in 0..5000 { diversions += compare_with_model(u64(seed)) }
+  expect diversions > 500
+}
