@@ -2,6 +2,7 @@
 import cli
 import io
 import system
+import ./diversion { default_max_cows, default_search_steps, suggest }
 import ./forecast { Forecast, Records, Repeated, default_max_sample_age }
 import ./formats
 import ./herd { NoEvidence }
@@ -10,13 +11,15 @@ import ./report
 
 // Predicts the quality band of the next tank of milk.
 data Options {
-  milkings: cli.File,     // CSV with cow, time, litres and withhold
-  samples: cli.File,      // CSV with cow, time, fat, protein and cells
+  milkings: cli.File,  // CSV with cow, time, litres and withhold
+  samples: cli.File,  // CSV with cow, time, fat, protein and cells
   collections: cli.File,  // CSV with time, litres, fat, protein and cells
-  terms: cli.File,        // JSON with the buyer's averaging rules and bands
-  at: Moment?,            // the time of the forecast, if it isn't now
-  stale_days: Days?,      // a sample is stale after this many days, in place of 42
-  divert: List<Cow>,      // work out the tank without this cow's milk
+  terms: cli.File,  // JSON with the buyer's averaging rules and bands
+  at: Moment?,  // the time of the forecast, if it isn't now
+  stale_days: Days?,  // a sample is stale after this many days, in place of 42
+  max_cows: Size = default_max_cows,  // the longest list of cows to suggest
+  search_steps: Size = default_search_steps,  // how long to search for each band's list
+  divert: List<Cow>,  // work out the tank without this cow's milk, and suggest nothing
 }
 
 type Days = Int where it >= 0
@@ -79,7 +82,13 @@ fn run(options: Options) -> Text {
   }
 
   outcome = forecast.outcome(options.divert)
-  report.describe_outcome(forecast, outcome) + report.describe_doubts(forecast)
+  var text = report.describe_outcome(forecast, outcome)
+  if options.divert.is_empty() {
+    advice = suggest(forecast, options.max_cows, options.search_steps)
+    text += report.describe_advice(forecast, outcome, advice, options.max_cows)
+  }
+
+  text + report.describe_doubts(forecast)
 }
 
 fn main() -> u8 {

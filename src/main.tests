@@ -39,6 +39,17 @@ test "the demo's report" with scenarios {
     Premium needs cells of at most 200.
     Standard needs cells of at most 250.
 
+    To reach Premium, divert 2 cows (54.5 L):
+    Cow       Milk   Fat  Protein  Cells
+    Bertha  24.2 L  4.31     3.49   1850
+    Dirkje  30.3 L  4.18     3.42    720
+    That leaves 179.8 L in the tank, with rolling fat 4.40, protein 3.53, cells 186.
+
+    To reach Standard, divert 1 cow (24.2 L):
+    Cow       Milk   Fat  Protein  Cells
+    Bertha  24.2 L  4.31     3.49   1850
+    That leaves 210.1 L in the tank, with rolling fat 4.39, protein 3.53, cells 217.
+
     Cows to sample:
     Els  fat, protein, cells  stale sample from 2026-11-03
     Ida  fat, protein, cells  no sample, so the last tank result stands in
@@ -55,6 +66,25 @@ test "--divert recalculates the tank" with scenarios {
     expect report.contains("Likely band: Standard\n")
     expect tankbands("--divert Berta")
       == refused("--divert: cow Berta has no milking since the last collection")
+  })
+}
+
+test "the report says why a band has no list" with scenarios {
+  with_demo(() => {
+    expect tankbands("--max-cows 1").stdout
+      .contains("No list of up to 1 sampled cow reaches Premium.")
+    expect tankbands("--max-cows 0").stdout.contains("0 sampled cows reaches a better band.")
+
+    hurried = tankbands("--search-steps 1").stdout
+    expect hurried.contains("The search was cut short") and not hurried.contains("No list")
+  })
+}
+
+test "a suggested cow's doubtful values are marked beside her" with scenarios {
+  with_demo(() => {
+    edit_file("s.csv", "4.31,3.49", "4.31,")
+    expect tankbands("--stale-days 7").stdout
+      .contains("Bertha  24.2 L  4.31 (stale)  3.51 (no sample)   1850\n")
   })
 }
 

@@ -3,10 +3,11 @@ import printf { replace_control_chars }
 import time
 import unicode
 import ./buyer { Band }
+import ./diversion { Advice, Diversion }
 import ./forecast { Forecast, Outcome }
 import ./grading { Grade, Window }
-import ./herd { Source }
-import ./milk { Litres }
+import ./herd { Estimate, Source }
+import ./milk { Cow, Litres }
 import ./quality { Hundredths, Level, Measure }
 import ./tank { Tank }
 
@@ -61,6 +62,66 @@ fn describe_miss(band: Band, grade: Grade) -> Text {
   })
 
   "{band_name(band)} needs {needs.join(" and ")}.\n"
+}
+
+// Returns an empty text if the likely outcome leaves nothing to improve.
+pub fn describe_advice(
+  forecast: Forecast,
+  likely: Outcome,
+  advice: Advice,
+  max_cows: Size,
+) -> Text {
+  var text =
+    advice.diversions.map(diversion => describe_diversion(forecast, likely, diversion)).join("")
+  if not advice.is_complete {
+    text += "\nThe search was cut short, so it may have missed a list, or a cheaper one. "
+      + "Raise --search-steps to look further.\n"
+  } else if likely.grade is some(grade) and grade.band != 0 {
+    if advice.diversions.all(diversion => diversion.band != 0) {
+      goal = if advice.diversions.is_empty() {
+        "a better band"
+      } else {
+        band_name(forecast.grading.bands[0])
+      }
+
+      text += "\nNo list of up to {max_cows.with_noun("sampled cow", "sampled cows")} reaches {goal}.\n"
+    }
+  }
+
+  text
+}
+
+fn describe_diversion(forecast: Forecast, likely: Outcome, diversion: Diversion) -> Text {
+  tank = diversion.outcome.tank
+  grade = diversion.outcome.grade else panic("a diversion leaves milk in the tank")
+  name = band_name(forecast.grading.bands[diversion.band])
+  cows = diversion.cows.size.with_noun("cow", "cows")
+
+  header: List<Text> = ["Cow", "Milk", "Fat", "Protein", "Cells"]
+  rows = diversion.cows
+    .sorted_by(cow => (cow.size, cow[..]))
+    .map(cow => cow_row(forecast, likely.tank, cow))
+  averages =
+    Measure.all.map(measure => "{measure.name} {number(measure, grade.rolling.level(measure))}")
+
+  "\nTo reach {name}, divert {cows} ({litres(likely.tank.litres - tank.litres)}):\n"
+    + unicode.format_table([header] + rows, [:left, :right, :right, :right, :right])
+    + "That leaves {litres(tank.litres)} in the tank, with rolling {averages.join(", ")}.\n"
+}
+
+fn cow_row(forecast: Forecast, tank: Tank, cow: Cow) -> List<Text> {
+  estimates = forecast.herd.get(cow) else panic("a suggested cow has been estimated")
+  milk = tank.milkings.filter(milking => milking.cow == cow).sum(milking => milking.litres)
+  start: List<Text> = [cow, litres(milk)]
+  start + Measure.all.map(measure => marked_number(measure, estimates.get(measure)))
+}
+
+fn marked_number(measure: Measure, estimate: Estimate) -> Text {
+  number(measure, estimate.level) + match estimate.source {
+    :fresh_sample(_) => ""
+    :stale_sample(_) => " (stale)"
+    :last_tank => " (no sample)"
+  }
 }
 
 // Lists what makes the forecast less sure, or returns an empty text.
