@@ -7,7 +7,7 @@ import ./subset { Budget }
 
 pub const default_max_cows = 5
 
-// This many take a second or so, and a real herd seldom needs a thousandth of them.
+// This many take about a second, and are ample for lists of five from a herd of thousands.
 pub const default_search_steps = 20_000_000
 
 pub data Diversion {

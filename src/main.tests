@@ -130,3 +130,12 @@ test "bad input is refused, with the file that it's in" with scenarios {
     expect tankbands() == refused("t.json: \"bands\": must each have a different name")
   })
 }
+
+test "names from the files can't send codes to the terminal" with scenarios {
+  with_demo(() => {
+    edit_file("m.csv", "Ida", "I\u{1b}[2Jda")
+    edit_file("t.json", "Premium", `Pre\u001b[2Jmium`)
+    result = tankbands()
+    expect result.exit_code == 0 and not result.stdout.contains("\u{1b}")
+  })
+}

@@ -1,0 +1,61 @@
+#!/bin/sh
+# Runs the built program, $PROGRAM, on 5,000 cows with over a million milkings and two years of
+# collections. It runs in an empty folder.
+set -eu
+
+# Every thousandth cow has a very high cell count, and cow 7's milk is marked. The others' fat and
+# protein pull against each other, which makes a band that asks for more of both hard to search for.
+awk 'BEGIN {
+  print "cow,time,litres,withhold" > "milkings.csv"
+  print "cow,time,fat,protein,cells" > "samples.csv"
+  print "time,litres,fat,protein,cells" > "collections.csv"
+  for (cow = 1; cow <= 5000; cow++) {
+    lean = (cow * 37) % 201 - 100
+    printf "%d,2026-12-20T00:00:00Z,%.2f,%.2f,%d\n",
+      cow, (440 + lean) / 100, (350 - lean) / 100, (cow % 1000 ? 100 : 20100) > "samples.csv"
+    for (month = 10; month <= 12; month++)
+      for (day = 1; day <= 28; day++)
+        for (hour = 4; hour < 24; hour += 8)
+          printf "%d,2026-%d-%02dT%02d:00:00Z,10.001,%s\n",
+            cow, month, day, hour, (cow == 7 ? "yes" : "no") > "milkings.csv"
+  }
+  for (year = 2025; year <= 2026; year++)
+    for (month = 1; month <= 12; month++)
+      for (day = 1; day <= 26; day++)
+        printf "%d-%02d-%02dT00:00:00Z,450000,4.40,3.50,100\n", year, month, day > "collections.csv"
+}'
+
+cat > terms.json <<'END'
+{
+  "averaging": {
+    "fat": {"average": "volume_weighted", "collections": 1},
+    "protein": {"average": "geometric", "collections": 600},
+    "cells": {"average": "arithmetic", "collections": 1}
+  },
+  "bands": [{"name": "Premium", "min_fat": 4.40, "min_protein": 3.50, "max_cells": 100}]
+}
+END
+
+forecast() {
+  "$PROGRAM" --milkings milkings.csv --samples samples.csv --collections collections.csv \
+    --terms terms.json --at 2026-12-29T00:00:00Z "$@" > out
+}
+
+expect_text() {
+  grep -qF -- "$1" out || { echo "expected '$1', but got: $(head -n 40 out)"; exit 1; }
+}
+
+forecast
+expect_text 'Milked 450045 L: 449954.991 L in the tank and 90.009 L diverted'
+expect_text 'Likely band: none'
+expect_text 'To reach Premium, divert 5 cows (450.045 L):'
+
+# Diverting the cows that were listed gives the band that was stated.
+forecast $(awk '$3 == "L" { print "--divert", $1 }' out)
+expect_text 'Likely band: Premium'
+
+# No list can raise both fat and protein. The search can't tell, so it has to stop and say so.
+sed 's/600/1/; s/4.40/4.41/; s/3.50/3.51/' terms.json > harder.json
+mv harder.json terms.json
+forecast --max-cows 5000
+expect_text 'The search was cut short'
