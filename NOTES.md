@@ -21,3 +21,25 @@
 4. I'm told the best band whose limits my rolling averages all meet, and never one that they miss.
 5. Each measure is averaged by the buyer's rule for it, over the latest collections.
 6. An estimate that rests on an old sample, or on none, is always marked.
+
+## Other rules
+- Records dated after the forecast's time are left out, and the report counts them.
+- A milking at the very time of a collection went with that collection.
+- A collection with no result for a measure still empties the tank. That measure's average reaches
+  back to earlier results, and uses fewer if there aren't enough.
+- The tank's estimate and each rolling average are rounded as a lab reports them, to 0.01% or 1,000
+  cells, with halves going up. Bands go by the rounded averages, and a value on a limit meets it.
+- Of two readings of a cow's measure from the same moment, the worse counts.
+- If a cow has no sample of a measure, the latest tank result stands in. If there's none of those
+  either, the forecast is refused, unless all her milk is marked.
+- A cow with no sample at all is never suggested, and neither is emptying the tank.
+- Each better band gets at most one list. A list that reaches two bands is given for the better one.
+  Lists are judged on the next collection alone, and not on what the lost milk is worth.
+- An empty tank has no band. Nor does one whose averages meet none of the buyer's bands.
+- These are refused: two milkings of a cow at one time since the last collection, two collections at
+  one time, a collection of 0 litres, a result of 0, and a number with more decimals than we keep
+  (three for litres, two for percentages and none for cells).
+- So are a record of over a million litres, over 100% or over a billion cells per mL.
+- Terms are refused if they have an unknown field, no band, two bands with one name, or a band that
+  could never be given because an earlier one takes all its tanks.
+- A cow's name is matched exactly, apart from spaces around it in a file. So 012 isn't 12.
