@@ -77,8 +77,8 @@ recalculates the tank without any cows that you choose.
 - No tank holds a milking that's marked for withholding.
 - The tank and the diverted milk add up exactly to what was milked since the last collection.
 - The tank's estimate is the mean, by volume, of the cows' estimates for the milk that's in it.
-- Each rolling average is the exact, correctly rounded average of the next tank and the past results
-  that were picked for it. Picking those results, and the rule for each measure, is only tested.
+- Each rolling average is the buyer's kind of average for that measure, exact and correctly rounded,
+  of the next tank and the past results that were picked for it. Picking those is only tested.
 - The band that's reported is the best one whose limits the rolling averages all meet.
 - A suggested diversion's band is that of the tank recalculated from the milkings without those cows,
   and it meets that band's limit on every measure.

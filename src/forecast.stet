@@ -1,7 +1,7 @@
 // The library's way in: turns a farm's records into a forecast for its next tank.
 import ./average { Average, Portion, is_rounded }
 import ./buyer { Terms }
-import ./grading { Grade, Grading, is_grade }
+import ./grading { Grade, Grading, follows_terms, is_grade }
 import ./herd { Freshness, Herd, estimate_herd }
 import ./milk { Collection, Cow, Milking, Sample }
 import ./quality { Level, Measure, Quality }
@@ -38,6 +38,8 @@ pub fn Forecast.new(
   claim if succeeds {
     result.milkings == records.milkings.filter(milking => is_uncollected(milking, records, now))
   }
+
+  claim if succeeds { follows_terms(result.grading, terms) }
 
   samples = records.samples.filter(sample => sample.time <= now)
   collections = records.collections.filter(collection => collection.time <= now)
@@ -102,7 +104,12 @@ spec fn is_mix(level: Int, milkings: [Milking], herd: Herd, measure: Measure) ->
 }
 
 spec fn level_of(cow: Cow, herd: Herd, measure: Measure) -> Int {
-  if herd.get(cow) is some(estimates) { estimates.get(measure).level } else { 0 }
+  estimates = herd.get(cow) else return 0
+  match measure {
+    :fat => estimates.fat.level
+    :protein => estimates.protein.level
+    :cells => estimates.cells.level
+  }
 }
 
 // Whether `outcome` is what comes of diverting these cows, from the milkings through to the band.

@@ -40,6 +40,8 @@ pub data Grade {
 
 // The collections may be in any order.
 pub fn Grading.new(terms: Terms, collections: [Collection]) -> Grading {
+  claim follows_terms(result, terms)
+
   oldest_first = collections.sorted_by(collection => collection.time)
   windows = ByMeasure {
     fat: Window(terms.averaging.fat, :fat, oldest_first),
@@ -48,6 +50,13 @@ pub fn Grading.new(terms: Terms, collections: [Collection]) -> Grading {
   }
 
   Grading { windows, bands: terms.bands }
+}
+
+pub spec fn follows_terms(grading: Grading, terms: Terms) -> Bool {
+  grading.bands == terms.bands
+    and grading.windows.fat.rule == terms.averaging.fat
+    and grading.windows.protein.rule == terms.averaging.protein
+    and grading.windows.cells.rule == terms.averaging.cells
 }
 
 // Whether `grade` has the right averages and band for its tank.

@@ -55,6 +55,11 @@ pub fn Quality.level(self, measure: Measure) -> Level {
 pub data Readings { fat: Percent? = none, protein: Percent? = none, cells: CellCount? = none }
 
 pub fn Readings.level(self, measure: Measure) -> Level? {
+  // The claims about samples call this too, so they couldn't notice a mistake in it.
+  claim if measure is :fat { result == @fat?.units }
+  claim if measure is :protein { result == @protein?.units }
+  claim if measure is :cells { result == @cells }
+
   match measure {
     :fat => (try @fat).units
     :protein => (try @protein).units
