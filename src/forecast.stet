@@ -1,7 +1,7 @@
 // The library's way in: turns a farm's records into a forecast for its next tank.
 import ./average { Average, Portion, is_rounded }
 import ./buyer { Terms }
-import ./grading { Grade, Grading, follows_terms, is_grade }
+import ./grading { Grade, Grading, follows_terms, has_distinct_times, has_latest_results, is_grade }
 import ./herd { Freshness, Herd, estimate_herd }
 import ./milk { Collection, Cow, Milking, Sample }
 import ./quality { Level, Measure, Quality }
@@ -39,7 +39,10 @@ pub fn Forecast.new(
     result.milkings == records.milkings.filter(milking => is_uncollected(milking, records, now))
   }
 
+  // Each measure is averaged by the buyer's rule for it, over its own latest results up to `now`.
+  spec past_collections = records.collections.filter(collection => collection.time <= now)
   claim if succeeds { follows_terms(result.grading, terms) }
+  claim if succeeds { has_latest_results(result.grading, past_collections) }
 
   samples = records.samples.filter(sample => sample.time <= now)
   collections = records.collections.filter(collection => collection.time <= now)
@@ -65,12 +68,34 @@ spec fn is_uncollected(milking: Milking, records: Records, now: Moment) -> Bool 
     and every collection in records.collections { not (milking.time <= collection.time <= now) }
 }
 
+spec fn has_distinct_milkings(milkings: [Milking]) -> Bool {
+  milkings.all_distinct(milking => (milking.cow, milking.time))
+}
+
 fn refuse_repeats(milkings: [Milking], collections: [Collection]) {
-  var seen = Set<Repeated>()
-  for record in milkings.map(milking => Repeated.milking(milking.cow, milking.time))
-      + collections.map(collection => Repeated.collection(collection.time)) {
-    if seen.has(record) { fail record }
-    seen.add(record)
+  claim succeeds == (has_distinct_milkings(milkings) and has_distinct_times(collections))
+
+  var milked = Set<(Cow, Moment)>()
+  for at, milking in milkings {
+    invariant has_distinct_milkings(milkings[..at])
+    invariant every seen in milked {
+      any earlier in 0..at { (milkings[earlier].cow, milkings[earlier].time) == seen }
+    }
+
+    key = (milking.cow, milking.time)
+    if milked.has(key) { fail Repeated.milking(milking.cow, milking.time) }
+    milked.add(key)
+  }
+
+  var collected = Set<Moment>()
+  for at, collection in collections {
+    invariant has_distinct_times(collections[..at])
+    invariant every time in collected {
+      any earlier in 0..at { collections[earlier].time == time }
+    }
+
+    if collected.has(collection.time) { fail Repeated.collection(collection.time) }
+    collected.add(collection.time)
   }
 }
 

@@ -55,6 +55,21 @@ test "records from the future are counted and left out" {
   expect outcome_of(records) == outcome_of(two_cows)
 }
 
+test "a window has the latest results up to now, and no others" {
+  var records = copy two_cows
+  for (time, cells) in [(hour(-48), 300), (now + 1s, 900), (now, 500), (hour(-24), 400)] {
+    records.collections.push(Collection { time, litres: 1000, readings: Readings { cells } })
+  }
+
+  var terms = copy simple_terms
+  terms.averaging.cells.collections = 3
+  terms.averaging.fat.collections = 3
+
+  windows = Forecast(records, terms, now).grading.windows
+  expect windows.cells.past.map(portion => portion.level) == [400, 500]
+  expect windows.fat.past.is_empty()
+}
+
 test "a tank with no milk has no grade" {
   expect outcome_of(farm([])).grade is none
   expect outcome_of(farm([TestCow { name: "Anna", litres: 0 }])).grade is none
