@@ -2,7 +2,7 @@
 import ./average { Average, Portion, is_rounded }
 import ./buyer { Terms }
 import ./grading { Grade, Grading, follows_terms, has_distinct_times, has_latest_results, is_grade }
-import ./herd { Freshness, Herd, estimate_herd }
+import ./herd { Freshness, Herd, can_be_estimated, estimate_herd, is_estimated_from }
 import ./milk { Collection, Cow, Milking, Sample }
 import ./quality { Level, Measure, Quality }
 import ./tank { Tank }
@@ -20,10 +20,12 @@ pub type Forecast {
   pub readonly now: Moment,
   pub readonly last_collection: Moment?,
   pub readonly milkings: List<Milking>,  // Those after the last collection, up to `now`.
-  pub readonly herd: Herd,               // Has every cow with unmarked milk in `milkings`.
+  pub readonly herd: Herd,
   pub readonly grading: Grading,
   pub readonly future_records: Size,  // How many were left out for being dated after `now`.
 }
+  // No milk can reach the tank without an estimate.
+  claim every milking in @milkings { milking.withhold or @herd.has(milking.cow) }
 
 // An empty tank has no grade.
 pub data Outcome { tank: Tank, grade: Grade? }
@@ -35,14 +37,29 @@ pub fn Forecast.new(
   now: Moment,
   max_sample_age: Duration = default_max_sample_age,
 ) -> Forecast {
-  claim if succeeds {
-    result.milkings == records.milkings.filter(milking => is_uncollected(milking, records, now))
-  }
+  spec uncollected = records.milkings.filter(milking => is_uncollected(milking, records, now))
+  spec past_samples = records.samples.filter(sample => sample.time <= now)
+  spec past_collections = records.collections.filter(collection => collection.time <= now)
+
+  claim if succeeds { result.now == now and result.milkings == uncollected }
 
   // Each measure is averaged by the buyer's rule for it, over its own latest results up to `now`.
-  spec past_collections = records.collections.filter(collection => collection.time <= now)
   claim if succeeds { follows_terms(result.grading, terms) }
   claim if succeeds { has_latest_results(result.grading, past_collections) }
+
+  // A cow's estimates come from her own samples up to `now`, and are marked by the caller's limit.
+  spec freshness = Freshness { now, max_age: max_sample_age }
+  claim if succeeds {
+    is_estimated_from(result.herd, past_samples, past_collections, freshness)
+  }
+
+  // Records are refused for a repeat, or for unmarked milk that nothing is known of, and only then.
+  claim succeeds
+    == (has_distinct_milkings(uncollected)
+      and has_distinct_times(past_collections)
+      and every milking in uncollected {
+        milking.withhold or can_be_estimated(milking.cow, past_samples, past_collections)
+      })
 
   samples = records.samples.filter(sample => sample.time <= now)
   collections = records.collections.filter(collection => collection.time <= now)
@@ -51,9 +68,16 @@ pub fn Forecast.new(
     milking.time <= now and (last_collection is not some(emptied) or milking.time > emptied)
   })
 
+  prove milkings == uncollected
   refuse_repeats(milkings, collections)
 
   cows = Set.of(milkings.filter(milking => not milking.withhold).map(milking => milking.cow)).keys()
+  prove every cow in cows {
+    any milking in milkings { milking.cow == cow and not milking.withhold }
+  }
+
+  prove every milking in milkings { milking.withhold or cows.has(milking.cow) }
+
   herd = estimate_herd(cows, samples, collections, Freshness { now, max_age: max_sample_age })
   future_records = records.milkings.count(milking => milking.time > now)
     + (records.samples.size - samples.size)

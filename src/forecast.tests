@@ -1,5 +1,5 @@
 import ./farms { TestCow, farm, hour, now, simple_terms }
-import ./herd { NoEvidence }
+import ./herd { Estimate, NoEvidence }
 import ./milk { Litres }
 import ./quality { Readings }
 
@@ -68,6 +68,34 @@ test "a window has the latest results up to now, and no others" {
   windows = Forecast(records, terms, now).grading.windows
   expect windows.cells.past.map(portion => portion.level) == [400, 500]
   expect windows.fat.past.is_empty()
+}
+
+test "the caller's age limit decides what's stale, and it's 42 days if there's none" {
+  taken = now - 24h * 42
+  var records = copy two_cows
+  records.samples[0].time = taken
+  records.samples[1].time = taken - 1s
+
+  herd = Forecast(records, simple_terms, now).herd
+  expect herd.get("Anna")?.fat.source == :fresh_sample(taken)
+  expect herd.get("Bertha")?.fat.source == :stale_sample(taken - 1s)
+
+  strict = Forecast(records, simple_terms, now, 24h * 42 - 1s).herd
+  expect strict.get("Anna")?.fat.source == :stale_sample(taken)
+}
+
+test "a later sample doesn't hide a stale one, and a later collection doesn't stand in" {
+  var records = copy two_cows
+  records.samples[0] = Sample { cow: "Anna", time: hour(-2000), readings: Readings { fat: 4.00 } }
+  records.collections[0].readings = Readings { protein: 3.30, cells: 250 }
+
+  readings = Readings { fat: 9.00, protein: 9.00, cells: 9 }
+  records.samples.push(Sample { cow: "Anna", time: now + 1s, readings })
+  records.collections.push(Collection { time: now + 1s, litres: 400, readings })
+
+  herd = Forecast(records, simple_terms, now).herd
+  expect herd.get("Anna")?.fat == Estimate { level: 400, source: :stale_sample(hour(-2000)) }
+  expect herd.get("Anna")?.cells == Estimate { level: 250, source: :last_tank }
 }
 
 test "a tank with no milk has no grade" {
