@@ -2,7 +2,7 @@
 import ./buyer { meets }
 import ./forecast { Forecast, Outcome, is_outcome }
 import ./milk { Cow }
-import ./search { shortest_list }
+import ./search { is_fair_list, shortest_list }
 import ./subset { Budget }
 
 pub const default_max_cows = 5
@@ -32,6 +32,9 @@ pub fn suggest(
     forecast.outcome().grade is some(grade)
       and diversion.band < (grade.band else forecast.grading.bands.size)
   }
+
+  claim every diversion in result.diversions { is_fair_list(diversion.cows, forecast, max_cows) }
+  claim result.diversions.all_distinct(diversion => diversion.band)
 
   var advice = Advice { diversions: [], is_complete: true }
   likely = forecast.outcome().grade else return advice

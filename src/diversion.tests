@@ -73,6 +73,22 @@ test "a cow that was never sampled isn't suggested" {
   expect suggest(Forecast(records, simple_terms, now)).diversions.is_empty()
 }
 
+test "nor is one whose only sample is dated after the forecast" {
+  var records = farm([anna, TestCow { name: "Bertha", cells: 900 }])
+  records.samples[1].time = now + 1s
+  records.collections[0].readings = Readings { fat: 4.40, protein: 3.50, cells: 900 }
+  expect suggest(Forecast(records, simple_terms, now)).diversions.is_empty()
+}
+
+test "a cow with several milkings is listed once, and counts once toward the limit" {
+  var records = farm([anna, TestCow { name: "Bertha", cells: 2000 }])
+  records.milkings.push(Milking { cow: "Bertha", time: hour(20), litres: 100, withhold: false })
+
+  advice = suggest(Forecast(records, simple_terms, now), max_cows: 1)
+  expect lists(advice) == [(0, ["Bertha"])]
+  expect advice.diversions[0].outcome.tank.diverted == 200
+}
+
 test "a search that runs out of steps says so" {
   expect suggest(forecast_for(two_high_counts), search_steps: 1)
     == Advice { diversions: [], is_complete: false }

@@ -38,6 +38,8 @@ pub fn shortest_list(
   max_cows: Size,
   edit budget: Budget,
 ) -> List<Cow>? {
+  claim if result is some(cows) { is_fair_list(cows, forecast, max_cows) }
+
   shares = shares_of(forecast)
   tank = Blend.of(shares)
 
@@ -45,6 +47,11 @@ pub fn shortest_list(
   candidates = shares.filter(share => {
     Measure.all.any(measure => share.estimates.get(measure).source is not :last_tank)
   })
+
+  prove candidates.all_distinct(share => share.cow)
+  prove every share in candidates {
+    has_milk_in_tank(share.cow, forecast) and was_sampled(share.cow, forecast)
+  }
 
   volumes = candidates.map(share => share.millilitres)
   rising = volumes.sorted()
@@ -71,10 +78,38 @@ pub fn shortest_list(
   none
 }
 
+// Whether the list is within the limit, has no cow twice, and has only cows that were sampled and
+// have milk in the tank.
+pub spec fn is_fair_list(cows: [Cow], forecast: Forecast, max_cows: Int) -> Bool {
+  1 <= cows.size <= max_cows and cows.all_distinct(cow => cow) and every cow in cows {
+    has_milk_in_tank(cow, forecast) and was_sampled(cow, forecast)
+  }
+}
+
+spec fn has_milk_in_tank(cow: Cow, forecast: Forecast) -> Bool {
+  any milking in forecast.milkings {
+    milking.cow == cow and not milking.withhold and milking.litres > 0
+  }
+}
+
+spec fn was_sampled(cow: Cow, forecast: Forecast) -> Bool {
+  forecast.herd.get(cow) is some(estimates)
+    and (estimates.fat.source is not :last_tank
+      or estimates.protein.source is not :last_tank
+      or estimates.cells.source is not :last_tank)
+}
+
 // These are in order of name, so that the order of the records can't decide a tie.
 fn shares_of(forecast: Forecast) -> List<Share> {
+  claim result.all_distinct(share => share.cow)
+  claim every share in result {
+    has_milk_in_tank(share.cow, forecast) and forecast.herd.get(share.cow) == share.estimates
+  }
+
   var totals = Map<Cow, Size>()
   for milking in forecast.milkings {
+    invariant every cow, _ in totals { has_milk_in_tank(cow, forecast) }
+
     if not milking.withhold and milking.litres > 0 {
       totals.get_or_insert(milking.cow, 0) += milking.litres.units
     }

@@ -53,10 +53,13 @@ pub fn cheapest(
   accept: fn([Size]) -> Bool,
 ) -> List<Size>? {
   require count <= costs.size, goals.all(goal => goal.gains.size == costs.size)
+  claim if result is some(choice) { is_choice(choice, count, costs.size) }
 
   if not budget.spend(count * costs.size) { return none }  // This pays for the bounds' tables.
 
   order = List.filled_by(costs.size, item => Size(item)).sorted_by(item => -promise(item, goals))
+  prove is_choice(order, costs.size, costs.size)
+
   var search = Search {
     goals: goals.map(goal => Bound(goal.start, order.map(item => goal.gains[item]), count)),
     cheaper: Bound(costs.sum(cost => i128(cost)), order.map(item => -i128(costs[item])), count),
@@ -65,6 +68,13 @@ pub fn cheapest(
 
   search.choose(count, 0, edit budget, accept)
   search.best
+}
+
+// Whether `choice` is `count` different positions in a list of `size` items.
+pub spec fn is_choice(choice: [Size], count: Int, size: Int) -> Bool {
+  choice.size == count
+    and choice.all_distinct(item => item)
+    and every item in choice { item < size }
 }
 
 // How much of the unmet goals an item makes up. This only affects how soon the search ends.
@@ -80,6 +90,13 @@ fn Search.choose(
   edit budget: Budget,
   accept: fn([Size]) -> Bool,
 ) {
+  proved require is_choice(@order, @order.size, @order.size) and from + count <= @order.size
+  proved require is_choice(@chosen, @chosen.size, @order.size)
+  proved require every later in from..@order.size { not @chosen.has(@order[later]) }
+  proved require if @best is some(best) { is_choice(best, @chosen.size + count, @order.size) }
+  claim @order == old @order and @chosen == old @chosen
+  claim if @best is some(best) { is_choice(best, @chosen.size + count, @order.size) }
+
   if count == 0 {
     if @is_promising(0, from) and budget.spend(accept_steps) and accept(@chosen) {
       @best = copy @chosen
@@ -90,6 +107,9 @@ fn Search.choose(
   }
 
   for at in from..=@order.size - count {
+    invariant @order == old @order and @chosen == old @chosen
+    invariant if @best is some(best) { is_choice(best, @chosen.size + count, @order.size) }
+
     if not @is_promising(count, at) or not budget.spend(1) { return }
 
     @chosen.push(@order[at])
