@@ -1,5 +1,7 @@
 // The ways to average a measure. Each is worked out exactly and rounded once, to the nearest level
 // with halves going up, so a result on a band's limit doesn't depend on floating point.
+part proofs/average
+
 import big { Nat, power }
 import ./milk { Litres }
 import ./quality { Level }

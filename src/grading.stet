@@ -83,7 +83,7 @@ pub fn Window.average_with(self, litres: Litres, level: Level) -> Level {
   @rule.average.of(@past + [Portion { litres, level }])
 }
 
-spec fn is_rolling_average(mean: Int, window: Window, litres: Litres, level: Level) -> Bool {
+pub spec fn is_rolling_average(mean: Int, window: Window, litres: Litres, level: Level) -> Bool {
   litres > 0 and is_average(mean, window.rule.average, window.past + [Portion { litres, level }])
 }
 

@@ -1,9 +1,9 @@
 // Proposes the cows to divert for one band. It works on each cow's totals to be quick, so nothing
 // here is trusted: diversion.stet recalculates the tank from the milkings before it says anything.
-import ./average { rounded_mean }
+import ./average { Portion, average_is_unique, is_rounded, rounded_mean, rounding_is_unique }
 import ./buyer { Band }
 import ./forecast { Forecast }
-import ./grading { Window }
+import ./grading { Window, is_rolling_average }
 import ./herd { Estimate }
 import ./milk { Cow, Litres }
 import ./quality { ByMeasure, Level, Measure }
@@ -159,10 +159,66 @@ fn margin(measure: Measure, level: Level, amount: i128, millilitres: Int) -> i12
 
 // The goals let through a few choices that just miss the band, and this turns them away.
 fn reaches(band: Band, forecast: Forecast, tank: Blend, diverted: Blend) -> Bool {
-  left = tank.millilitres - diverted.millilitres
+  claim if result { rest_meets(band, forecast, tank, diverted) }
+
+  left = Litres.units(tank.millilitres - diverted.millilitres)
   Measure.all.all(measure => {
-    level = rounded_mean(tank.amounts.get(measure) - diverted.amounts.get(measure), left)
-    window = forecast.grading.windows.get(measure)
-    band.allows(measure, window.average_with(Litres.units(left), level))
+    amount = tank.amounts.get(measure) - diverted.amounts.get(measure)
+    allows_amount(band, measure, forecast.grading.windows.get(measure), amount, left)
   })
+}
+
+// Whether there's milk left once `diverted` is taken from `tank`, and the band allows it.
+spec fn rest_meets(band: Band, forecast: Forecast, tank: Blend, diverted: Blend) -> Bool {
+  windows = forecast.grading.windows
+  left = tank.millilitres - diverted.millilitres
+  (all, out) = (tank.amounts, diverted.amounts)
+  left > 0
+    and is_allowed(band, :fat, windows.fat, all.fat - out.fat, left)
+    and is_allowed(band, :protein, windows.protein, all.protein - out.protein, left)
+    and is_allowed(band, :cells, windows.cells, all.cells - out.cells, left)
+}
+
+fn allows_amount(band: Band, measure: Measure, window: Window, amount: i128, left: Litres) -> Bool {
+  claim if result {
+    left > 0 and is_allowed(band, measure, window, amount, left.units)
+  }
+
+  level = rounded_mean(amount, left.units)
+  mean = window.average_with(left, level)
+  prove every other: Level {
+    if is_rounded(other, amount, left.units) { other == level }
+  } by {
+    rounding_is_unique(other, level, amount, left.units)
+  }
+
+  prove every other: Level {
+    if is_rolling_average(other, window, left, level) { other == mean }
+  } by {
+    average_is_unique(
+      other,
+      mean,
+      window.rule.average,
+      window.past + [Portion { litres: left, level }],
+    )
+  }
+
+  band.allows(measure, mean)
+}
+
+// Whether the band allows the rolling average for this much milk, whatever code works that out.
+spec fn is_allowed(
+  band: Band,
+  measure: Measure,
+  window: Window,
+  amount: Int,
+  millilitres: Int,
+) -> Bool {
+  every litres: Litres, level: Level, mean: Level {
+    if litres.units == millilitres
+        and is_rounded(level, amount, millilitres)
+        and is_rolling_average(mean, window, litres, level) {
+      band.allows(measure, mean)
+    }
+  }
 }
