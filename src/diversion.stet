@@ -47,10 +47,10 @@ pub fn suggest(
     cows = proposal else continue
 
     outcome = forecast.outcome(cows)
-    band = outcome.grade?.band else panic("the proposed cows reach a band")
-    if band > target {
-      panic("the proposed cows reach the band that was searched for")
-    }
+
+    // The search and the recalculation can't disagree. Keep this step, which rules out the `never`.
+    prove outcome.grade?.band is some(reached) and reached <= target
+    band = outcome.grade?.band else never
 
     // The cows may overshoot into a better band, which has had its own search.
     if advice.diversions.all(earlier => earlier.band != band) {

@@ -89,6 +89,18 @@ test "a cow with several milkings is listed once, and counts once toward the lim
   expect advice.diversions[0].outcome.tank.diverted == 200
 }
 
+// Without Bertha the tank has 150.5, which the search's goals let through, but which rounds to 151.
+test "a list that misses the band by a rounding isn't suggested" {
+  forecast = forecast_for([
+    TestCow { name: "Anna", cells: 150 },
+    TestCow { name: "Bertha", cells: 300 },
+    TestCow { name: "Clara", cells: 151 },
+  ])
+
+  expect forecast.outcome(["Bertha"]).grade?.rolling.cells == 151
+  expect lists(suggest(forecast)) == [(0, ["Bertha", "Clara"])]
+}
+
 test "a search that runs out of steps says so" {
   expect suggest(forecast_for(two_high_counts), search_steps: 1)
     == Advice { diversions: [], is_complete: false }

@@ -152,7 +152,7 @@ spec fn is_mix(level: Int, milkings: [Milking], herd: Herd, measure: Measure) ->
   )
 }
 
-spec fn level_of(cow: Cow, herd: Herd, measure: Measure) -> Int {
+pub spec fn level_of(cow: Cow, herd: Herd, measure: Measure) -> Int {
   estimates = herd.get(cow) else return 0
   match measure {
     :fat => estimates.fat.level

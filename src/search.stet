@@ -1,11 +1,13 @@
-// Proposes the cows to divert for one band. It works on each cow's totals to be quick, so nothing
-// here is trusted: diversion.stet recalculates the tank from the milkings before it says anything.
+// Proposes the cows to divert for one band. It works on each cow's totals to be quick, and is
+// proved to propose only lists that still meet the band when the tank is recalculated.
+part proofs/search
+
 import ./average { Portion, average_is_unique, is_rounded, rounded_mean, rounding_is_unique }
-import ./buyer { Band }
-import ./forecast { Forecast }
+import ./buyer { Band, meets }
+import ./forecast { Forecast, Outcome, is_outcome, level_of }
 import ./grading { Window, is_rolling_average }
 import ./herd { Estimate }
-import ./milk { Cow, Litres }
+import ./milk { Cow, Litres, Milking }
 import ./quality { ByMeasure, Level, Measure }
 import ./subset { Budget, Goal, cheapest }
 
@@ -16,6 +18,8 @@ data Share { cow: Cow, millilitres: Size, estimates: ByMeasure<Estimate> }
 data Blend { millilitres: Int, amounts: ByMeasure<i128> }
 
 fn Blend.of(shares: [Share]) -> Blend {
+  claim is_blend(result, shares)
+
   Blend {
     millilitres: shares.sum(share => share.millilitres),
     amounts: ByMeasure {
@@ -39,6 +43,7 @@ pub fn shortest_list(
   edit budget: Budget,
 ) -> List<Cow>? {
   claim if result is some(cows) { is_fair_list(cows, forecast, max_cows) }
+  claim if result is some(cows) { is_enough(cows, forecast, band) }
 
   shares = shares_of(forecast)
   tank = Blend.of(shares)
@@ -71,11 +76,29 @@ pub fn shortest_list(
       reaches(band, forecast, tank, Blend.of(chosen.map(at => candidates[at])))
     })
 
-    if found is some(chosen) { return chosen.sorted().map(at => candidates[at].cow) }
+    if found is some(chosen) {
+      cows = chosen.sorted().map(at => candidates[at].cow)
+      spec diverted = chosen.map(at => candidates[at])
+      prove are_shares(diverted, forecast)
+      prove is_split(forecast, shares, diverted, cows)
+      prove reaches(band, forecast, tank, Blend.of(diverted))
+      proof recalculation_agrees(band, forecast, shares, diverted, cows, tank, Blend.of(diverted))
+      return cows
+    }
+
     if budget.ran_out { break }
   }
 
   none
+}
+
+// Whether the tank that's recalculated without these cows has milk in it, and meets the band.
+pub spec fn is_enough(cows: [Cow], forecast: Forecast, band: Band) -> Bool {
+  every outcome: Outcome {
+    if is_outcome(outcome, forecast, cows) {
+      outcome.grade is some(grade) and meets(grade.rolling, band)
+    }
+  }
 }
 
 // Whether the list is within the limit, has no cow twice, and has only cows that were sampled and
@@ -101,14 +124,19 @@ spec fn was_sampled(cow: Cow, forecast: Forecast) -> Bool {
 
 // These are in order of name, so that the order of the records can't decide a tie.
 fn shares_of(forecast: Forecast) -> List<Share> {
-  claim result.all_distinct(share => share.cow)
-  claim every share in result {
-    has_milk_in_tank(share.cow, forecast) and forecast.herd.get(share.cow) == share.estimates
-  }
+  claim are_shares(result, forecast) and covers_tank(result, forecast)
+  claim every share in result { has_milk_in_tank(share.cow, forecast) }
 
   var totals = Map<Cow, Size>()
-  for milking in forecast.milkings {
+  for at, milking in forecast.milkings {
     invariant every cow, _ in totals { has_milk_in_tank(cow, forecast) }
+    invariant every cow: Cow {
+      (totals.get(cow) else 0) == unmarked_milk(cow, forecast.milkings[..at])
+    }
+
+    invariant every done in forecast.milkings[..at] {
+      done.withhold or done.litres == 0 or totals.has(done.cow)
+    }
 
     if not milking.withhold and milking.litres > 0 {
       totals.get_or_insert(milking.cow, 0) += milking.litres.units
@@ -168,17 +196,6 @@ fn reaches(band: Band, forecast: Forecast, tank: Blend, diverted: Blend) -> Bool
   })
 }
 
-// Whether there's milk left once `diverted` is taken from `tank`, and the band allows it.
-spec fn rest_meets(band: Band, forecast: Forecast, tank: Blend, diverted: Blend) -> Bool {
-  windows = forecast.grading.windows
-  left = tank.millilitres - diverted.millilitres
-  (all, out) = (tank.amounts, diverted.amounts)
-  left > 0
-    and is_allowed(band, :fat, windows.fat, all.fat - out.fat, left)
-    and is_allowed(band, :protein, windows.protein, all.protein - out.protein, left)
-    and is_allowed(band, :cells, windows.cells, all.cells - out.cells, left)
-}
-
 fn allows_amount(band: Band, measure: Measure, window: Window, amount: i128, left: Litres) -> Bool {
   claim if result {
     left > 0 and is_allowed(band, measure, window, amount, left.units)
@@ -186,39 +203,6 @@ fn allows_amount(band: Band, measure: Measure, window: Window, amount: i128, lef
 
   level = rounded_mean(amount, left.units)
   mean = window.average_with(left, level)
-  prove every other: Level {
-    if is_rounded(other, amount, left.units) { other == level }
-  } by {
-    rounding_is_unique(other, level, amount, left.units)
-  }
-
-  prove every other: Level {
-    if is_rolling_average(other, window, left, level) { other == mean }
-  } by {
-    average_is_unique(
-      other,
-      mean,
-      window.rule.average,
-      window.past + [Portion { litres: left, level }],
-    )
-  }
-
+  proof one_rounding_decides(band, measure, window, amount, left, level, mean)
   band.allows(measure, mean)
-}
-
-// Whether the band allows the rolling average for this much milk, whatever code works that out.
-spec fn is_allowed(
-  band: Band,
-  measure: Measure,
-  window: Window,
-  amount: Int,
-  millilitres: Int,
-) -> Bool {
-  every litres: Litres, level: Level, mean: Level {
-    if litres.units == millilitres
-        and is_rounded(level, amount, millilitres)
-        and is_rolling_average(mean, window, litres, level) {
-      band.allows(measure, mean)
-    }
-  }
 }

@@ -53,7 +53,9 @@ pub fn cheapest(
   accept: fn([Size]) -> Bool,
 ) -> List<Size>? {
   require count <= costs.size, goals.all(goal => goal.gains.size == costs.size)
-  claim if result is some(choice) { is_choice(choice, count, costs.size) }
+  claim if result is some(choice) {
+    is_choice(choice, count, costs.size) and verdict(choice, accept) == true
+  }
 
   if not budget.spend(count * costs.size) { return none }  // This pays for the bounds' tables.
 
@@ -77,6 +79,10 @@ pub spec fn is_choice(choice: [Size], count: Int, size: Int) -> Bool {
     and every item in choice { item < size }
 }
 
+// This is never none. It's optional so that a claim can say that `accept` returned, and didn't
+// panic.
+fn verdict(choice: [Size], accept: fn([Size]) -> Bool) -> Bool? { accept(choice) }
+
 // How much of the unmet goals an item makes up. This only affects how soon the search ends.
 fn promise(item: Size, goals: [Goal]) -> F64 {
   goals.sum(goal => if goal.start < 0 { F64(goal.gains[item]) / F64(-goal.start) } else { 0.0 })
@@ -95,10 +101,11 @@ fn Search.choose(
   proved require every later in from..@order.size { not @chosen.has(@order[later]) }
   proved require if @best is some(best) { is_choice(best, @chosen.size + count, @order.size) }
   claim @order == old @order and @chosen == old @chosen
+  claim @best == old @best or (@best is some(best) and verdict(best, accept) == true)
   claim if @best is some(best) { is_choice(best, @chosen.size + count, @order.size) }
 
   if count == 0 {
-    if @is_promising(0, from) and budget.spend(accept_steps) and accept(@chosen) {
+    if @is_promising(0, from) and budget.spend(accept_steps) and verdict(@chosen, accept) == true {
       @best = copy @chosen
       @cheaper.sum = -1  // From now on, a choice has to cost less than this one.
     }
@@ -108,6 +115,7 @@ fn Search.choose(
 
   for at in from..=@order.size - count {
     invariant @order == old @order and @chosen == old @chosen
+    invariant @best == old @best or (@best is some(best) and verdict(best, accept) == true)
     invariant if @best is some(best) { is_choice(best, @chosen.size + count, @order.size) }
 
     if not @is_promising(count, at) or not budget.spend(1) { return }
