@@ -1,0 +1,105 @@
+// Runs the search and the report on farms whose values go to the ends of their ranges, which the
+// model's floats couldn't follow. The claims say nothing of a call that panics, or of a list that's
+// missed, so these look for both. The reference is Forecast.outcome, which is proved.
+import random { Rng }
+import ./average { Average }
+import ./buyer { Band, Rule, Terms }
+import ./diversion { suggest }
+import ./farms { hour, now }
+import ./forecast { Forecast, Records }
+import ./milk { Collection, Cow, Milking, Sample, Volume }
+import ./quality { ByMeasure, CellCount, Percent, Readings }
+import ./report
+
+const names: List<Cow> = ["a", "b", "c", "d", "e"]
+const volumes: List<Volume> = [0.001, 0.002, 12, 999_999.999, 1_000_000]
+const percents: List<Percent> = [0.01, 0.02, 4.40, 99.99, 100]
+const counts: List<CellCount> = [1, 2, 200, 999_999, 1_000_000]
+
+fn pick<T: Copy>(edit rng: Rng, choices: [T]) -> T { choices[rng.below(choices.size)] }
+
+fn extreme_readings(edit rng: Rng) -> Readings {
+  Readings {
+    fat: pick(edit rng, percents),
+    protein: pick(edit rng, percents),
+    cells: pick(edit rng, counts),
+  }
+}
+
+fn extreme_rule(edit rng: Rng) -> Rule {
+  Rule {
+    average: pick(edit rng, Average.all),
+    collections: pick(edit rng, [1, 2, Int.max_value()]),
+  }
+}
+
+// Every cow has a sample, so any of them may be suggested.
+fn extreme_records(edit rng: Rng) -> Records {
+  var records = Records { milkings: [], samples: [], collections: [] }
+  for day in 0..rng.below(4) {
+    litres = pick(edit rng, volumes)
+    readings = extreme_readings(edit rng)
+    records.collections.push(Collection { time: hour(-24 * day), litres, readings })
+  }
+
+  for cow in names {
+    records.samples.push(Sample { cow, time: hour(0), readings: extreme_readings(edit rng) })
+    for round in 1..=rng.below(4) {
+      litres: Volume = if rng.below(8) == 0 { 0 } else { pick(edit rng, volumes) }
+      records.milkings.push(Milking { cow, time: hour(round), litres, withhold: rng.below(8) == 0 })
+    }
+  }
+
+  records
+}
+
+// Returns whether there was a list to find.
+fn check_search(seed: u64) -> Bool {
+  var rng = random.new(seed)
+  records = extreme_records(edit rng)
+  averaging = ByMeasure {
+    fat: extreme_rule(edit rng),
+    protein: extreme_rule(edit rng),
+    cells: extreme_rule(edit rng),
+  }
+
+  // The limits are just what one random list gives, so a slip of one rounding step would lose it.
+  terms = Terms { averaging, bands: [Band { name: "Any" }] }
+  lucky = names.filter(_ => rng.below(2) == 0)
+  limits = Forecast(records, terms, now).outcome(lucky).grade?.rolling else return false
+  band = Band {
+    name: "Tight",
+    min_fat: if rng.below(3) > 0 { limits.fat } else { none },
+    min_protein: if rng.below(3) > 0 { limits.protein } else { none },
+    max_cells: if rng.below(3) > 0 { limits.cells } else { none },
+  }
+
+  forecast = Forecast(records, Terms { averaging, bands: [band] }, now)
+  costs = List.filled_by(1 << names.size, bits => bits).filter_map(bits => {
+    cows = List.filled_by(names.size, at => at).filter(at => ((bits >> at) & 1) == 1)
+    outcome = forecast.outcome(cows.map(at => names[at]))
+    if outcome.grade?.band == 0 { (cows.size, outcome.tank.diverted) } else { none }
+  })
+
+  cheapest = costs.min() else panic("the lucky list meets the band")
+  is_needed = cheapest.0 > 0
+
+  advice = suggest(forecast, names.size)
+  found = advice.diversions.map(diversion => (diversion.cows.size, diversion.outcome.tank.diverted))
+  expect advice.is_complete
+  expect if is_needed { found == [cheapest] } else { found.is_empty() }
+
+  likely = forecast.outcome()
+  text = report.describe_outcome(forecast, likely)
+    + report.describe_advice(forecast, likely, advice, names.size)
+  expect text.contains("To reach Tight") == is_needed
+  expect text.contains("Likely band: Tight") == not is_needed
+
+  is_needed
+}
+
+test "a generated extreme farm gets the cheapest list" (seed: u64) { _ = check_search(seed) }
+
+test "so do 1,000 fixed ones, hundreds of which need a list" {
+  expect List.filled_by(1000, seed => check_search(u64(seed))).count(is_needed => is_needed) > 300
+}
