@@ -69,6 +69,14 @@ test "--divert recalculates the tank" with scenarios {
   })
 }
 
+test "doubtful estimates are still listed after --divert" with scenarios {
+  with_demo(() => {
+    report = tankbands("--divert Bertha").stdout
+    expect report.contains("Els  fat, protein, cells  stale sample from 2026-11-03\n")
+    expect report.contains("Ida  fat, protein, cells  no sample, so the last tank result")
+  })
+}
+
 test "the report says why a band has no list" with scenarios {
   with_demo(() => {
     expect tankbands("--max-cows 1").stdout
@@ -128,6 +136,25 @@ test "bad input is refused, with the file that it's in" with scenarios {
 
     edit_file("t.json", "Reduced", "Premium")
     expect tankbands() == refused("t.json: \"bands\": must each have a different name")
+  })
+}
+
+test "a milking whose mark is in doubt stops the report" with scenarios {
+  with_demo(() => {
+    write_file("m.csv", "cow,time,litres,withhold\nAnna,2027-01-06T06:00:00Z,11,maybe\n")
+    expect tankbands()
+      == refused("m.csv: withhold: must be one of the allowed values (yes, no), on line 2")
+
+    write_file("m.csv", "cow,time,litres,withhold,withhold\nAnna,2027-01-06T06:00:00Z,11,no,yes\n")
+    expect tankbands() == refused("m.csv: two columns have the same name, on line 1")
+  })
+}
+
+test "a collection that would count twice in an average stops the report" with scenarios {
+  with_demo(() => {
+    same_moment = "2027-01-06T04:00:00Z,251,4,3,90\n2027-01-06T05:00:00+01:00,251,4,3,90\n"
+    write_file("c.csv", "time,litres,fat,protein,cells\n{same_moment}")
+    expect tankbands() == refused("c.csv: there are two collections at 2027-01-06T04:00:00Z")
   })
 }
 
