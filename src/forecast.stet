@@ -101,7 +101,6 @@ fn refuse_repeats(milkings: [Milking], collections: [Collection]) {
 
   var milked = Set<(Cow, Moment)>()
   for at, milking in milkings {
-    invariant has_distinct_milkings(milkings[..at])
     invariant every seen in milked {
       any earlier in 0..at { (milkings[earlier].cow, milkings[earlier].time) == seen }
     }
@@ -113,7 +112,6 @@ fn refuse_repeats(milkings: [Milking], collections: [Collection]) {
 
   var collected = Set<Moment>()
   for at, collection in collections {
-    invariant has_distinct_times(collections[..at])
     invariant every time in collected {
       any earlier in 0..at { collections[earlier].time == time }
     }

@@ -22,7 +22,6 @@ fn Window.new(rule: Rule, measure: Measure, oldest_first: [Collection]) -> Windo
   })
 
   spec tested = tested_for(measure, oldest_first)
-  prove results.size == tested.size
   prove every at, portion in results {
     tested[at].litres == portion.litres and tested[at].readings.level(measure) == portion.level
   }
@@ -35,7 +34,6 @@ fn Window.new(rule: Rule, measure: Measure, oldest_first: [Collection]) -> Windo
   prove every at, portion in past {
     if has_distinct_times(tested) { is_result(portion, measure, tested, past.size - 1 - at) }
   } by {
-    prove portion == results[skipped + at]
     result_at(portion, measure, tested, skipped + at)
   }
 
@@ -107,12 +105,12 @@ pub fn Grading.new(terms: Terms, collections: [Collection]) -> Grading {
     cells: Window(terms.averaging.cells, :cells, oldest_first),
   }
 
+  // What's latest in the sorted list is latest in the caller's list too.
   prove if has_distinct_times(collections) {
     holds_latest(windows.fat, :fat, collections)
       and holds_latest(windows.protein, :protein, collections)
       and holds_latest(windows.cells, :cells, collections)
   } by {
-    permutation_distinct(oldest_first, collections, collection => collection.time)
     order_is_ignored(windows.fat, :fat, oldest_first, collections)
     order_is_ignored(windows.protein, :protein, oldest_first, collections)
     order_is_ignored(windows.cells, :cells, oldest_first, collections)

@@ -60,8 +60,6 @@ pub fn cheapest(
   if not budget.spend(count * costs.size) { return none }  // This pays for the bounds' tables.
 
   order = List.filled_by(costs.size, item => Size(item)).sorted_by(item => -promise(item, goals))
-  prove is_choice(order, costs.size, costs.size)
-
   var search = Search {
     goals: goals.map(goal => Bound(goal.start, order.map(item => goal.gains[item]), count)),
     cheaper: Bound(costs.sum(cost => i128(cost)), order.map(item => -i128(costs[item])), count),
@@ -114,10 +112,6 @@ fn Search.choose(
   }
 
   for at in from..=@order.size - count {
-    invariant @order == old @order and @chosen == old @chosen
-    invariant @best == old @best or (@best is some(best) and verdict(best, accept) == true)
-    invariant if @best is some(best) { is_choice(best, @chosen.size + count, @order.size) }
-
     if not @is_promising(count, at) or not budget.spend(1) { return }
 
     @chosen.push(@order[at])

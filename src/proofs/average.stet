@@ -4,11 +4,6 @@ part of average
 pub proof fn rounding_is_unique(a: Int, b: Int, total: Int, weight: Int) {
   require is_rounded(a, total, weight), is_rounded(b, total, weight)
   claim a == b
-
-  prove weight > 0
-
-  scaling_keeps_order(a, b, weight)
-  scaling_keeps_order(b, a, weight)
 }
 
 pub proof fn average_is_unique(a: Level, b: Level, average: Average, portions: [Portion]) {

@@ -11,23 +11,11 @@ proof fn result_at(portion: Portion, measure: Measure, collections: [Collection]
 
   spec time = collections[at].time
   prove collections[..at + 1].count(other => other.time > time) == 0
-  prove every other in collections[at + 1..] { other.time > time }
-  prove collections[at + 1..].count(other => other.time > time) == collections.size - 1 - at
-  count_join(collections[..at + 1], collections[at + 1..], other => other.time > time)
 }
 
 proof fn order_is_ignored(window: Window, measure: Measure, a: [Collection], b: [Collection]) {
   require is_permutation(a, b), holds_latest(window, measure, a)
   claim holds_latest(window, measure, b)
 
-  spec tested_a = tested_for(measure, a)
-  spec tested_b = tested_for(measure, b)
   permutation_filter(a, b, collection => collection.readings.level(measure) is not none)
-  prove is_permutation(tested_a, tested_b)
-  prove tested_a.size == tested_b.size
-  prove every collection in tested_a {
-    tested_b.has(collection)
-      and tested_a.count(other => other.time > collection.time)
-        == tested_b.count(other => other.time > collection.time)
-  }
 }

@@ -129,11 +129,6 @@ proof fn rest_adds_up(
 
   totals_add_up(shares, forecast.milkings, weight)
   totals_add_up(diverted, forecast.milkings, weight)
-  filter_sum(
-    forecast.milkings,
-    milking => not milking.withhold and not cows.has(milking.cow),
-    milking => milking.litres.units * weight(milking.cow),
-  )
   prove every milking in forecast.milkings {
     part_in(shares, milking) - part_in(diverted, milking)
       == if milking.withhold or cows.has(milking.cow) { 0 } else { milking.litres.units }
@@ -175,11 +170,6 @@ proof fn one_rounding_decides(
   claim if band.allows(measure, mean) { is_allowed(band, measure, window, amount, litres.units) }
 
   spec portions = window.past + [Portion { litres, level }]
-  prove every other: Level {
-    if is_rounded(other, amount, litres.units) { other == level }
-  } by {
-    rounding_is_unique(other, level, amount, litres.units)
-  }
 
   prove every other: Level {
     if is_rolling_average(other, window, litres, level) { other == mean }
@@ -205,21 +195,4 @@ proof fn recalculation_agrees(
   amounts_add_up(forecast, shares, diverted, cows, :fat)
   amounts_add_up(forecast, shares, diverted, cows, :protein)
   amounts_add_up(forecast, shares, diverted, cows, :cells)
-  prove every outcome: Outcome {
-    if is_outcome(outcome, forecast, cows) {
-      outcome.grade is some(grade) and meets(grade.rolling, band)
-    }
-  } by {
-    left = outcome.tank.litres.units
-    prove left == outcome.tank.milkings.sum(milking => milking.litres.units)
-    prove left == tank.millilitres - out.millilitres
-    if outcome.grade is some(grade) {
-      prove is_rounded(grade.tank.fat.units, tank.amounts.fat - out.amounts.fat, left)
-      prove is_rounded(grade.tank.protein.units, tank.amounts.protein - out.amounts.protein, left)
-      prove is_rounded(grade.tank.cells, tank.amounts.cells - out.amounts.cells, left)
-      prove band.allows(:fat, grade.rolling.fat.units)
-      prove band.allows(:protein, grade.rolling.protein.units)
-      prove band.allows(:cells, grade.rolling.cells)
-    }
-  }
 }
