@@ -21,6 +21,8 @@
 4. I'm told the best band whose limits my rolling averages all meet, and never one that they miss.
 5. Each measure is averaged by the buyer's rule for it, over the latest collections.
 6. An estimate that rests on an old sample, or on none, is always marked.
+7. A suggested list is within my limit and has no cow twice. It never has a cow with no sample at all
+   or no milk in the tank, and it never empties the tank.
 
 ## Other rules
 - Records dated after the forecast's time are left out, and the report counts them.
@@ -32,7 +34,6 @@
 - Of two readings of a cow's measure from the same moment, the worse counts.
 - If a cow has no sample of a measure, the latest tank result stands in. If there's none of those
   either, the forecast is refused, unless all her milk is marked.
-- A cow with no sample at all is never suggested, and neither is emptying the tank.
 - Each better band gets at most one list. A list that reaches two bands is given for the better one.
   Lists are judged on the next collection alone, and not on what the lost milk is worth.
 - An empty tank has no band. Nor does one whose averages meet none of the buyer's bands.

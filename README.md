@@ -76,20 +76,35 @@ recalculates the tank without any cows that you choose.
 **Proved,** for every call of the library that returns:
 - No tank holds a milking that's marked for withholding.
 - The tank and the diverted milk add up exactly to what was milked since the last collection.
+- A cow's estimate of a measure comes from her own latest sample that has it, up to the time of the
+  forecast. Of two from one moment, the worse counts. It's marked as stale exactly when it's older
+  than the caller's limit. With no such sample, the latest tank result stands in, marked as that.
 - The tank's estimate is the mean, by volume, of the cows' estimates for the milk that's in it.
 - Each rolling average is the buyer's kind of average for that measure, exact and correctly rounded,
-  of the next tank and the past results that were picked for it. Picking those is only tested.
+  of the next tank and that measure's latest results up to the time of the forecast. It has as many
+  as the buyer's rule asks for, or else all that there are.
 - The band that's reported is the best one whose limits the rolling averages all meet.
-- A suggested diversion's band is that of the tank recalculated from the milkings without those cows,
-  and it meets that band's limit on every measure.
-- Given a cow's samples, her estimate comes from the latest that has the measure, and is marked as
-  stale exactly when that's too old. Finding her samples and the stand-in result is only tested.
+- A suggested diversion's band is that of the tank recalculated from the milkings without those cows.
+  It meets that band's limit on every measure, and that band is better than the likely one. The
+  search can't propose a list that the recalculation would reject.
+- A list is within the caller's limit and has no cow twice. Each of its cows has milk in the tank and
+  a sample of at least one measure. No band gets two lists.
+- `Forecast` refuses records only for a repeated milking or collection, or for unmarked milk with a
+  measure that neither a sample nor a tank result gives. It always refuses those.
 
-**Checked on every call:** that a suggestion's band is better than the likely one.
+The proofs start at `Records` and `Terms`, and end at the `Forecast`, `Outcome` and `Advice`. Those
+on suggestions would hold if nothing were ever suggested.
 
-**Only tested:** that a list is found whenever there is one, with the fewest cows and then the least
-milk. That's compared with a model that tries every list, on thousands of small farms. Reading the
-files and wording the report are only tested too.
+**Only tested:**
+- That a list is found whenever there is one, with the fewest cows and then the least milk, or else
+  the search says that it was cut short. That's compared with trying every list, on thousands of
+  small farms, including ones with extreme values and limits that are only just met.
+- Reading the files and the options, including the mark for withholding.
+- The report, including that it lists each stale estimate and stand-in, and its count of later
+  records.
+
+**Checked as it runs:** the proofs don't rule out every crash. Some sums, indexes and lookups are
+still checked at run time, so a bug there would stop the program and not give a wrong answer.
 
 None of this can say how well an old sample describes today's milk.
 
