@@ -89,8 +89,8 @@ recalculates the tank without any cows that you choose.
   search can't propose a list that the recalculation would reject.
 - A list is within the caller's limit and has no cow twice. Each of its cows has milk in the tank and
   a sample of at least one measure. No band gets two lists.
-- `Forecast` refuses records only for a repeated milking or collection, or for unmarked milk with a
-  measure that neither a sample nor a tank result gives. It always refuses those.
+- `Forecast` refuses records exactly when a past collection or an uncollected milking is repeated, or
+  when uncollected, unmarked milk has a measure that neither a sample nor a tank result gives.
 
 The proofs start at `Records` and `Terms`, and end at the `Forecast`, `Outcome` and `Advice`. Those
 on suggestions would hold if nothing were ever suggested.
