@@ -166,3 +166,24 @@ test "names from the files can't send codes to the terminal" with scenarios {
     expect result.exit_code == 0 and not result.stdout.contains("\u{1b}")
   })
 }
+
+// Text that's pasted from a web page or a PDF often has a no-break space, which can't be seen.
+test "a space of any kind around a name doesn't make her another cow" with scenarios {
+  space = each(" ", "\u{a0}", "\u{2007}", "\u{202f}", "\u{3000}")
+  file = each("m.csv", "s.csv")
+  with_demo(() => {
+    expected = tankbands()
+    edit_file(file, "Bertha,2027", each("Bertha{space},2027", "{space}Bertha,2027"))
+    expect tankbands() == expected
+  })
+}
+
+test "nor can such a space hide a repeat of a marked milking, or be a name" with scenarios {
+  with_demo(() => {
+    edit_file("m.csv", "Hiltje,2027-01-06T07:22", "Geertje\u{a0},2027-01-06T07:11")
+    expect tankbands() == refused("m.csv: cow Geertje has two milkings at 2027-01-06T06:11:00Z")
+
+    edit_file("s.csv", "Anna", "\u{a0}")
+    expect tankbands() == refused("s.csv: cow: can't be blank, on line 2")
+  })
+}
