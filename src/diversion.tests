@@ -1,3 +1,4 @@
+import ./buyer { Band, Terms }
 import ./farms { TestCow, farm, hour, now, simple_terms }
 import ./milk { Milking }
 import ./quality { Readings }
@@ -26,6 +27,26 @@ test "each better band gets its own list, within the limit on cows" {
 test "a list that reaches two bands is given once, for the better one" {
   expect lists(suggest(forecast_for([anna, TestCow { name: "Bertha", cells: 2000 }])))
     == [(0, ["Bertha"])]
+}
+
+// Bertha is the cheapest way to Rich, and reaches Clean too. Clara and Dirkje are the only way to
+// Cheese, and reach Rich too.
+test "a band isn't given a long list that was found for a worse band" {
+  bands: List<Band> = [
+    Band { name: "Clean", max_cells: 150 },
+    Band { name: "Rich", min_fat: 4.45 },
+    Band { name: "Cheese", min_protein: 3.60 },
+  ]
+  records = farm([
+    TestCow { name: "Anna", litres: 600, fat: 4.60, protein: 3.60 },
+    TestCow { name: "Bertha", litres: 99, fat: 4.00, protein: 3.60, cells: 1000 },
+    TestCow { name: "Clara", fat: 4.00, protein: 3.00 },
+    TestCow { name: "Dirkje", fat: 4.00, protein: 3.00 },
+  ])
+
+  forecast = Forecast(records, Terms { ..simple_terms, bands }, now)
+  expect forecast.outcome(["Clara"]).grade?.band == 1
+  expect lists(suggest(forecast)) == [(0, ["Bertha"])]
 }
 
 test "the worst cow for cells stays in if the band needs her fat" {
