@@ -52,7 +52,9 @@ pub fn suggest(
     prove outcome.grade?.band is some(reached) and reached <= target
     band = outcome.grade?.band else never
 
-    // The cows may overshoot into a better band, which has had its own search.
+    // The cows may overshoot into a better band, whose own search has found a list that costs no
+    // more, unless it was cut short.
+    if band != target and advice.is_complete { continue }
     if advice.diversions.all(earlier => earlier.band != band) {
       advice.diversions.push(Diversion { band, cows, outcome })
     }

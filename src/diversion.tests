@@ -126,3 +126,16 @@ test "a search that runs out of steps says so" {
   expect suggest(forecast_for(two_high_counts), search_steps: 1)
     == Advice { diversions: [], is_complete: false }
 }
+
+// Clean's steps go on Bertha alone, who misses it by a rounding. Rich's search then finds both.
+test "a band whose search was cut short keeps a list that was found for a worse one" {
+  bands: List<Band> = [Band { name: "Clean", max_cells: 150 }, Band { name: "Rich", min_fat: 4.40 }]
+  records = farm([
+    TestCow { name: "Anna", cells: 150 },
+    TestCow { name: "Bertha", fat: 4.00, cells: 300 },
+    TestCow { name: "Clara", fat: 4.00, cells: 151 },
+  ])
+
+  advice = suggest(Forecast(records, Terms { ..simple_terms, bands }, now), search_steps: 150)
+  expect lists(advice) == [(0, ["Bertha", "Clara"])] and not advice.is_complete
+}
