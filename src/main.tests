@@ -104,6 +104,14 @@ test "--stale-days moves the limit" with scenarios {
   })
 }
 
+test "a sample from Dutch midnight isn't said to be from the day before" with scenarios {
+  with_demo(() => {
+    edit_file("s.csv", "2026-11-03T06:00:00+01:00", "2026-11-03T00:00:00+01:00")
+    report = tankbands().stdout
+    expect report.contains("stale sample from") and not report.contains("from 2026-11-02\n")
+  })
+}
+
 test "a short history and a tank below every band are both stated" with scenarios {
   with_demo(() => {
     write_file("c.csv", "time,litres,fat,protein,cells\n2027-01-06T04:00:00Z,251,3,3,900\n")
