@@ -28,7 +28,7 @@ Part of what that prints:
     That leaves 210.1 L in the tank, with rolling fat 4.39, protein 3.53, cells 217.
 
     Cows to sample:
-    Els  fat, protein, cells  stale sample from 2026-11-03
+    Els  fat, protein, cells  stale sample from 2026-11-03T05:00:00Z
     Ida  fat, protein, cells  no sample, so the last tank result stands in
 
 Add `--divert Bertha` to recalculate the tank without her. `--help` lists the other options. The exit

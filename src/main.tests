@@ -51,7 +51,7 @@ test "the demo's report" with scenarios {
     That leaves 210.1 L in the tank, with rolling fat 4.39, protein 3.53, cells 217.
 
     Cows to sample:
-    Els  fat, protein, cells  stale sample from 2026-11-03
+    Els  fat, protein, cells  stale sample from 2026-11-03T05:00:00Z
     Ida  fat, protein, cells  no sample, so the last tank result stands in
 
     """
@@ -72,7 +72,7 @@ test "--divert recalculates the tank" with scenarios {
 test "doubtful estimates are still listed after --divert" with scenarios {
   with_demo(() => {
     report = tankbands("--divert Bertha").stdout
-    expect report.contains("Els  fat, protein, cells  stale sample from 2026-11-03\n")
+    expect report.contains("Els  fat, protein, cells  stale sample from 2026-11-03T05:00:00Z\n")
     expect report.contains("Ida  fat, protein, cells  no sample, so the last tank result")
   })
 }
@@ -104,11 +104,11 @@ test "--stale-days moves the limit" with scenarios {
   })
 }
 
-test "a sample from Dutch midnight isn't said to be from the day before" with scenarios {
+test "a sample from Dutch midnight gets its time and zone, and not just the day before"
+    with scenarios {
   with_demo(() => {
     edit_file("s.csv", "2026-11-03T06:00:00+01:00", "2026-11-03T00:00:00+01:00")
-    report = tankbands().stdout
-    expect report.contains("stale sample from") and not report.contains("from 2026-11-02\n")
+    expect tankbands().stdout.contains("stale sample from 2026-11-02T23:00:00Z\n")
   })
 }
 

@@ -152,7 +152,7 @@ pub fn describe_doubts(forecast: Forecast) -> Text {
 fn describe_doubt(source: Source) -> Text? {
   match source {
     :fresh_sample(_) => none
-    :stale_sample(taken) => "stale sample from {time.date(taken)}"
+    :stale_sample(taken) => "stale sample from {timestamp(taken)}"
     :last_tank => "no sample, so the last tank result stands in"
   }
 }
