@@ -1,0 +1,38 @@
+#!/bin/sh
+# Adds the library to another program, as a user would, and runs it on the demo's files. It runs in
+# an empty folder.
+set -eu
+
+project=$(cd "$(dirname "$0")/.." && pwd)
+stet new caller tool empty
+cd caller
+stet add "$project" farm/tankbands
+cp "$project"/demo/* src/
+
+cat > src/main.stet <<'END'
+import farm/tankbands { Forecast, Records, suggest }
+import time
+
+const milkings: [u8] = embed "milkings.csv"
+const samples: [u8] = embed "samples.csv"
+const collections: [u8] = embed "collections.csv"
+const terms_file: [u8] = embed "terms.json"
+
+fn main() {
+  terms = tankbands.read_terms(terms_file.utf8_lossy())
+  records = Records {
+    milkings: tankbands.read_milkings(milkings.utf8_lossy()),
+    samples: tankbands.read_samples(samples.utf8_lossy()),
+    collections: tankbands.read_collections(collections.utf8_lossy()),
+  }
+
+  now = time.parse("2027-01-07T04:00:00Z") else panic("that's a time")
+  forecast = Forecast(records, terms, now)
+  for diversion in suggest(forecast).diversions {
+    Console.print("{terms.bands[diversion.band].name}: {diversion.cows.join(", ")}")
+  }
+}
+END
+
+stet run src/main.stet > out
+printf 'Premium: Bertha, Dirkje\nStandard: Bertha\n' | diff - out
