@@ -46,13 +46,12 @@ Times are RFC 3339, with an offset. A CSV file with semicolons has decimal comma
 
 ## Use it as a library
 
-The library does no input or output. Build its `Records` and `Terms` yourself, or read them with
-src/formats.stet. From a module in src/:
+Add this folder to your program with `stet add DIR farm/tankbands`. tankbands.stet lists what you can
+import. The library does no input or output. Build its `Records` and `Terms` yourself, or pass the
+files' text to `read_milkings`, `read_samples`, `read_collections` and `read_terms`.
 
 ```stet
-import ./buyer { Terms }
-import ./diversion { suggest }
-import ./forecast { Forecast, Records }
+import farm/tankbands { Forecast, Records, Terms, suggest }
 
 pub fn print_advice(records: Records, terms: Terms) {
   forecast = Forecast(records, terms, Clock.now())

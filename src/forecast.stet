@@ -2,7 +2,7 @@
 import ./average { Average, Portion, is_rounded }
 import ./buyer { Terms }
 import ./grading { Grade, Grading, follows_terms, has_distinct_times, has_latest_results, is_grade }
-import ./herd { Freshness, Herd, can_be_estimated, estimate_herd, is_estimated_from }
+import ./herd { Freshness, Herd, NoEvidence, can_be_estimated, estimate_herd, is_estimated_from }
 import ./milk { Collection, Cow, Milking, Sample }
 import ./quality { Level, Measure, Quality }
 import ./tank { Tank }
@@ -30,13 +30,12 @@ pub type Forecast {
 // An empty tank has no grade.
 pub data Outcome { tank: Tank, grade: Grade? }
 
-// Fails with Repeated, or with herd.NoEvidence.
 pub fn Forecast.new(
   records: Records,
   terms: Terms,
   now: Moment,
   max_sample_age: Duration = default_max_sample_age,
-) -> Forecast {
+) -> Forecast fails Repeated | NoEvidence {
   spec uncollected = records.milkings.filter(milking => is_uncollected(milking, records, now))
   spec past_samples = records.samples.filter(sample => sample.time <= now)
   spec past_collections = records.collections.filter(collection => collection.time <= now)
