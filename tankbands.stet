@@ -70,6 +70,9 @@ pub fn suggest(
   max_cows: Size = default_max_cows,
   search_steps: Size = default_search_steps,
 ) -> Advice {
+  // The two limits have one type, so only this would notice if they were swapped.
+  claim every suggested in result.diversions { suggested.cows.size <= max_cows }
+
   diversion.suggest(forecast, max_cows, search_steps)
 }
 

@@ -98,6 +98,7 @@ fn Search.choose(
   proved require is_choice(@chosen, @chosen.size, @order.size)
   proved require every later in from..@order.size { not @chosen.has(@order[later]) }
   proved require if @best is some(best) { is_choice(best, @chosen.size + count, @order.size) }
+  decreases count
   claim @order == old @order and @chosen == old @chosen
   claim @best == old @best or (@best is some(best) and verdict(best, accept) == true)
   claim if @best is some(best) { is_choice(best, @chosen.size + count, @order.size) }
@@ -116,6 +117,8 @@ fn Search.choose(
 
     @chosen.push(@order[at])
     @add_gains(at, 1)
+
+    // allow(deep-input): it's `count` deep, and the budget has paid for a table of count * count.
     @choose(count - 1, at + 1, edit budget, accept)
     @add_gains(at, -1)
     _ = @chosen.pop()
