@@ -12,6 +12,25 @@
 4. **When is a sample stale, and what then?** After 42 days, the longest usual gap in milk recording,
    unless the caller says otherwise. It's marked and still used, since it's the best that we know.
 5. **How short is "a short list"?** Five cows at most, unless the caller says otherwise.
+6. **Is a blank tank result untested, or still at the lab?** We take it as untested, so the average
+   reaches back to an older result, and the report doesn't say so. If it's only late, the buyer will
+   count it. In the demo, blanking the last results turns Reduced into Standard, and suggests a list
+   for Premium that would miss it. We could warn of each collection that's skipped, or estimate it.
+7. **May a cow be diverted for a measure that she was never sampled for?** Today she may, if she has
+   a sample of another. Her value is then the last tank's, marked "(no sample)", so her milk may be
+   lost for nothing. We could suggest only cows with all three, but would then find no list on a
+   farm that only samples cell counts.
+8. **Should a sample that matches no milked cow be reported?** It's ignored, since a dry or sold cow
+   has such samples. But so is a misspelled one: with "bertha" on her latest sample, the demo uses
+   her older one and says Standard, not Reduced. We could list such names.
+9. **Can a diversion cost too much?** We set no limit, so a list may pour away 500 L to leave 0.1 L,
+   and one cow with much milk is preferred to two with little. We could take a least volume, or prices.
+10. **Does a mark cover one milking, or the cow?** One milking. An unmarked milking between two marked
+    ones goes into the tank, with no warning. We could refuse it, or warn.
+11. **Must a file end with a line break?** No, since CSV doesn't ask for one. So a file that's cut off
+    in its last number is believed: the demo with 26 for 265 says Premium. We could refuse such files.
+12. **What if the search runs out of steps before it has a list?** It says so and stops, without
+    trying longer lists, which may be easy to find. We could give those some steps of their own.
 
 ## Rules that must always hold
 1. Milk that I marked for withholding is never in the tank that's graded.
@@ -43,4 +62,5 @@
 - So are a record of over a million litres, over 100% or over a billion cells per mL.
 - Terms are refused if they have an unknown field, no band, two bands with one name, or a band that
   could never be given because an earlier one takes all its tanks.
-- A cow's name is matched exactly, apart from spaces around it in a file. So 012 isn't 12.
+- A cow's name is matched exactly, apart from any kind of space around it in a file. So 012 isn't 12.
+- The report gives every time in UTC.

@@ -81,23 +81,27 @@ recalculates the tank without any cows that you choose.
 - The tank's estimate is the mean, by volume, of the cows' estimates for the milk that's in it.
 - Each rolling average is the buyer's kind of average for that measure, exact and correctly rounded,
   of the next tank and that measure's latest results up to the time of the forecast. It has as many
-  as the buyer's rule asks for, or else all that there are.
+  as the buyer's rule asks for, or else all that there are. A collection with a blank result is
+  passed over, so a result that's still to come from the lab can change the band.
 - The band that's reported is the best one whose limits the rolling averages all meet.
 - A suggested diversion's band is that of the tank recalculated from the milkings without those cows.
   It meets that band's limit on every measure, and that band is better than the likely one. The
   search can't propose a list that the recalculation would reject.
 - A list is within the caller's limit and has no cow twice. Each of its cows has milk in the tank and
-  a sample of at least one measure. No band gets two lists.
+  a sample of at least one measure, though maybe not the one that she's diverted for. No band gets
+  two lists.
 - `Forecast` refuses records exactly when a past collection or an uncollected milking is repeated, or
-  when uncollected, unmarked milk has a measure that neither a sample nor a tank result gives.
+  when an uncollected, unmarked milking, even of 0 litres, has a measure that neither a sample nor a
+  tank result gives.
 
 The proofs start at `Records` and `Terms`, and end at the `Forecast`, `Outcome` and `Advice`. Those
 on suggestions would hold if nothing were ever suggested.
 
 **Only tested:**
 - That a list is found whenever there is one, with the fewest cows and then the least milk, or else
-  the search says that it was cut short. That's compared with trying every list, on thousands of
-  small farms, including ones with extreme values and limits that are only just met.
+  the search says that it was cut short. A band may go without if a better band's list costs no more.
+  That's compared with trying every list, on thousands of small farms, including ones with extreme
+  values, limits that are only just met, and many bands that ask for different things.
 - Reading the files and the options, including the mark for withholding.
 - The report, including that it lists each stale estimate and stand-in, and its count of later
   records.
@@ -108,4 +112,5 @@ still checked at run time, so a bug there would stop the program and not give a 
 None of this can say how well an old sample describes today's milk.
 
 A million milkings from 5,000 cows take about a second and 200 MB. The search for long lists in a
-large herd can run out of steps, and the report then says so.
+large herd can run out of steps, and the report then says so. So can a search for five cows, if dozens
+have the very same milk, and with a geometric mean of 600 collections that can take 20 seconds.

@@ -7,7 +7,8 @@ import ./subset { Budget }
 
 pub const default_max_cows = 5
 
-// This many take about a second, and are ample for lists of five from a herd of thousands.
+// This many usually take about a second. They're ample for lists of five from a herd of thousands,
+// unless very many lists just miss the band, as when dozens of cows are alike.
 pub const default_search_steps = 20_000_000
 
 pub data Diversion {

@@ -48,7 +48,8 @@ pub fn shortest_list(
   shares = shares_of(forecast)
   tank = Blend.of(shares)
 
-  // Nobody should pour away a cow's milk on the strength of the stand-in values alone.
+  // Nobody should pour away the milk of a cow that was never sampled. A sample of any one measure
+  // counts, which is an open question in NOTES.md.
   candidates = shares.filter(share => {
     Measure.all.any(measure => share.estimates.get(measure).source is not :last_tank)
   })
