@@ -112,8 +112,8 @@ pub fn Grading.new(terms: Terms, collections: [Collection]) -> Grading {
       and holds_latest(windows.cells, :cells, collections)
   } by {
     order_is_ignored(windows.fat, :fat, oldest_first, collections)
-    order_is_ignored(windows.protein, :protein, oldest_first, collections)
-    order_is_ignored(windows.cells, :cells, oldest_first, collections)
+    order_is_ignored(windows.protein, :protein, oldest_first, collections)  // As for fat.
+    order_is_ignored(windows.cells, :cells, oldest_first, collections)      // As for fat.
   }
 
   Grading { windows, bands: terms.bands }
