@@ -21,6 +21,22 @@ fn edit_file(name: Str, from: Str, to: Str) {
   write_file(name, text.replace(from, to))
 }
 
+fn add_row(name: Str, row: Str) {
+  text = read_file(name) else panic("the demo has this file")
+  write_file(name, "{text}{row}\n")
+}
+
+// The report has to end with just these warnings, or have no such section if there are none.
+fn expect_warnings(result: CommandResult, warnings: [Str]) {
+  expect result.exit_code == 0 and result.stderr.is_empty()
+  (_, section) = result.stdout.cut_text("\n\nCheck the records:\n")
+  if warnings.is_empty() {
+    expect not result.stdout.contains("Check the records")
+  } else {
+    expect section == "{warnings.join("\n")}\n"
+  }
+}
+
 fn refused(message: Str) -> CommandResult {
   CommandResult { exit_code: 2, stderr: "tankbands: {message}\n" }
 }
@@ -193,5 +209,48 @@ test "nor can such a space hide a repeat of a marked milking, or be a name" with
 
     edit_file("s.csv", "Anna", "\u{a0}")
     expect tankbands() == refused("s.csv: cow: can't be blank, on line 2")
+  })
+}
+
+const unmarked_milking = "Geertje,2027-01-06T12:11:00+01:00,5,no"
+
+const missed_mark =
+  "Geertje has an unmarked milking at 2027-01-06T11:11:00Z (5 L), between marked ones."
+
+test "an unmarked milking between marked ones gets a warning, even if she's diverted"
+    with scenarios {
+  with_demo(() => {
+    add_row("m.csv", unmarked_milking)
+    likely = tankbands()
+    expect likely.stdout.contains("239.3 L in the tank")
+    expect likely.stdout.contains("Likely band: Reduced\n")
+    expect_warnings(likely, [missed_mark])
+
+    diverted = tankbands("--divert Geertje")
+    expect diverted.stdout.contains("234.3 L in the tank")
+    expect_warnings(diverted, [missed_mark])
+  })
+}
+
+test "the earlier mark may be from before the last collection, up to 48 hours back" with scenarios {
+  with_demo(() => {
+    edit_file("m.csv", "10.2,yes", "10.2,no")
+    add_row("m.csv", "Geertje,2027-01-04T07:11:00+01:00,10,yes")
+    expect_warnings(tankbands(), [
+      "Geertje has an unmarked milking at 2027-01-06T06:11:00Z (10.2 L), between marked ones.",
+    ])
+
+    edit_file("m.csv", "2027-01-04T07:11:00", "2027-01-04T07:10:59")
+    expect_warnings(tankbands(), [])
+  })
+}
+
+test "the end of a treatment gets no warning, even with a mark after the forecast" with scenarios {
+  with_demo(() => {
+    edit_file("m.csv", "9.6,yes", "9.6,no")
+    expect_warnings(tankbands(), [])
+
+    add_row("m.csv", "Geertje,2027-01-07T05:00:01+01:00,10,yes")
+    expect_warnings(tankbands(), [])
   })
 }
