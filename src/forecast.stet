@@ -6,6 +6,7 @@ import ./herd { Freshness, Herd, NoEvidence, can_be_estimated, estimate_herd, is
 import ./milk { Collection, Cow, Milking, Sample }
 import ./quality { Level, Measure, Quality }
 import ./tank { Tank }
+import ./warnings { Warning, are_in_order, is_called_for }
 
 // The lists may be in any order, and may go back as far as you like.
 pub data Records { milkings: List<Milking>, samples: List<Sample>, collections: List<Collection> }
@@ -23,6 +24,7 @@ pub type Forecast {
   pub readonly herd: Herd,
   pub readonly grading: Grading,
   pub readonly future_records: Size,  // How many were left out for being dated after `now`.
+  pub readonly warnings: List<Warning>,  // Signs of a slip in the records. They change nothing else.
 }
   // No milk can reach the tank without an estimate.
   claim every milking in @milkings { milking.withhold or @herd.has(milking.cow) }
@@ -50,6 +52,13 @@ pub fn Forecast.new(
   spec freshness = Freshness { now, max_age: max_sample_age }
   claim if succeeds {
     is_estimated_from(result.herd, past_samples, past_collections, freshness)
+  }
+
+  // There's every warning that the records call for, once and in order, and no other.
+  claim if succeeds {
+    are_in_order(result.warnings) and every warning: Warning {
+      result.warnings.has(warning) == is_called_for(warning, uncollected, records.milkings, now)
+    }
   }
 
   // Records are refused for a repeat, or for unmarked milk that nothing is known of, and only then.
@@ -83,7 +92,7 @@ pub fn Forecast.new(
     + (records.collections.size - collections.size)
 
   grading = Grading(terms, collections)
-  Forecast { now, last_collection, milkings, herd, grading, future_records }
+  Forecast { now, last_collection, milkings, herd, grading, future_records, warnings: [] }
 }
 
 spec fn is_uncollected(milking: Milking, records: Records, now: Moment) -> Bool {

@@ -4,10 +4,11 @@ import random { Rng }
 import ./average { Average }
 import ./buyer { Band, Rule, Terms }
 import ./diversion { suggest }
-import ./farms { hour, now }
+import ./farms { hour, now, simple_terms }
 import ./forecast { Forecast, Records }
 import ./milk { Collection, Cow, Litres, Milking, Sample }
 import ./quality { ByMeasure, Hundredths, Readings }
+import ./warnings { Warning }
 
 const names: List<Cow> = ["a", "b", "c", "d", "e", "f", "g"]
 
@@ -145,6 +146,23 @@ fn real_tank(forecast: Forecast, cows: [Cow]) -> ModelTank {
   }
 }
 
+fn model_warnings(records: Records) -> List<Warning> {
+  milkings = records.milkings.filter(milking => milking.time <= now)
+  collections = records.collections.filter(collection => collection.time <= now)
+
+  var expected = List<Warning>()
+  for milking in milkings.sorted_by(each => (each.time, each.cow.size, each.cow[..])) {
+    if milking.withhold or milking.litres == 0 { continue }
+    if collections.any(collection => collection.time >= milking.time) { continue }
+    marked = milkings.filter(other => other.cow == milking.cow and other.withhold)
+    has_later = marked.any(other => other.time > milking.time)
+    has_earlier = marked.any(other => milking.time - 48h <= other.time < milking.time)
+    if has_later and has_earlier { expected.push(:missed_mark(milking)) }
+  }
+
+  expected
+}
+
 // Returns how many diversions were suggested.
 fn compare_with_model(seed: u64) -> Size {
   var rng = random.new(seed)
@@ -154,6 +172,7 @@ fn compare_with_model(seed: u64) -> Size {
   forecast = Forecast(records, Terms { averaging, bands: copy bands[..] }, now)
   likely = model_tank(records, rules, [])
   expect real_tank(forecast, []) == likely
+  expect forecast.warnings == model_warnings(records)
 
   // Try every list of sampled cows, and keep the lowest cost of getting into each band.
   max_cows = rng.below(6)
@@ -200,4 +219,54 @@ test "so do 5,000 fixed farms, hundreds of which need a diversion" {
   var diversions = 0
   for seed in 0..5000 { diversions += compare_with_model(u64(seed)) }
   expect diversions > 500
+}
+
+// Shorter names come first, so these aren't in the order of a dictionary.
+const awkward_names: List<Cow> = ["9", "10", "Jet", "Bertha", "bertha"]
+
+// A time on this hour, or a second to either side.
+fn time_near(edit rng: Rng, number: Int) -> Moment { hour(number) + 1s * (rng.below(3) - 1) }
+
+// Records that are full of slips, with times that tie or are just to either side of each limit.
+fn careless_records(edit rng: Rng) -> Records {
+  var milkings = List<Milking>(), samples = List<Sample>(), collections = List<Collection>()
+  for day in -2..5 {
+    if rng.below(if day < 1 { 2 } else { 6 }) > 0 { continue }
+    readings = if rng.below(4) > 0 { random_readings(edit rng, 5) } else { Readings {} }
+    collections.push(Collection { time: time_near(edit rng, 24 * day), litres: 90, readings })
+  }
+
+  for cow in awkward_names {
+    // This stale sample keeps the records from being refused when the tank has no results.
+    oldest = Readings { fat: 4.30, protein: 3.50, cells: 200 }
+    samples.push(Sample { cow, time: hour(-5000), readings: oldest })
+
+    for day in -2..5 {
+      if rng.below(4) == 0 { continue }
+      time = time_near(edit rng, 24 * day)
+      litres = Litres.units(rng.below(5))
+      milkings.push(Milking { cow, time, litres, withhold: rng.below(2) == 0 })
+    }
+  }
+
+  rng.shuffle(edit milkings)
+  rng.shuffle(edit samples)
+  rng.shuffle(edit collections)
+  Records { milkings, samples, collections }
+}
+
+fn compare_warnings(seed: u64) -> List<Warning> {
+  var rng = random.new(seed)
+  records = careless_records(edit rng)
+  expected = model_warnings(records)
+  expect Forecast(records, simple_terms, now).warnings == expected
+  expected
+}
+
+test "a careless farm gets the model's warnings" (seed: u64) { _ = compare_warnings(seed) }
+
+test "so do 3,000 fixed ones, with hundreds of each kind of warning" {
+  var given = List<Warning>()
+  for seed in 0..3000 { given += compare_warnings(u64(seed)) }
+  expect given.count(warning => warning is :missed_mark(_)) > 300
 }
