@@ -25,8 +25,6 @@
    her older one and says Standard, not Reduced. We could list such names.
 9. **Can a diversion cost too much?** We set no limit, so a list may pour away 500 L to leave 0.1 L,
    and one cow with much milk is preferred to two with little. We could take a least volume, or prices.
-10. **Does a mark cover one milking, or the cow?** One milking. An unmarked milking between two marked
-    ones goes into the tank, with no warning. We could refuse it, or warn.
 11. **Must a file end with a line break?** No, since CSV doesn't ask for one. So a file that's cut off
     in its last number is believed: the demo with 26 for 265 says Premium. We could refuse such files.
 12. **What if the search runs out of steps before it has a list?** It says so and stops, without
@@ -42,9 +40,14 @@
 6. An estimate that rests on an old sample, or on none, is always marked.
 7. A suggested list is within my limit and has no cow twice. It never has a cow with no sample at all
    or no milk in the tank, and it never empties the tank.
+8. I get every warning that the rules call for, once, and no others, whatever the order of my records.
+9. A warning never changes a volume, an estimate, a band, a suggested list or the exit code.
 
 ## Other rules
 - Records dated after the forecast's time are left out, and the report counts them.
+- A mark covers one milking, so an unmarked one between marked ones goes into the tank. It gets a
+  warning if it's of more than 0 litres and since the last collection, and that cow has both a later
+  marked milking and one at most 48 hours earlier, which may be from before the last collection.
 - A milking at the very time of a collection went with that collection.
 - A collection with no result for a measure still empties the tank. That measure's average reaches
   back to earlier results, and uses fewer if there aren't enough.

@@ -14,6 +14,7 @@ import ./src/herd
 import ./src/milk
 import ./src/quality
 import ./src/tank
+import ./src/warnings
 
 // The farm's records.
 pub type Records = forecasting.Records
@@ -62,6 +63,7 @@ pub type Tank = tank.Tank
 pub type Grade = grading.Grade
 pub type Advice = diversion.Advice
 pub type Diversion = diversion.Diversion
+pub type Warning = warnings.Warning
 
 // Suggests whose milk to keep separate, for each band that's better than the likely one. Each band
 // gets `search_steps` of its own.

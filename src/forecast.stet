@@ -6,7 +6,7 @@ import ./herd { Freshness, Herd, NoEvidence, can_be_estimated, estimate_herd, is
 import ./milk { Collection, Cow, Milking, Sample }
 import ./quality { Level, Measure, Quality }
 import ./tank { Tank }
-import ./warnings { Warning, are_in_order, is_called_for }
+import ./warnings { Warning, are_in_order, find_warnings, is_called_for }
 
 // The lists may be in any order, and may go back as far as you like.
 pub data Records { milkings: List<Milking>, samples: List<Sample>, collections: List<Collection> }
@@ -24,7 +24,8 @@ pub type Forecast {
   pub readonly herd: Herd,
   pub readonly grading: Grading,
   pub readonly future_records: Size,  // How many were left out for being dated after `now`.
-  pub readonly warnings: List<Warning>,  // Signs of a slip in the records. They change nothing else.
+  // Signs of a slip in the records. They change nothing else.
+  pub readonly warnings: List<Warning>,
 }
   // No milk can reach the tank without an estimate.
   claim every milking in @milkings { milking.withhold or @herd.has(milking.cow) }
@@ -92,7 +93,8 @@ pub fn Forecast.new(
     + (records.collections.size - collections.size)
 
   grading = Grading(terms, collections)
-  Forecast { now, last_collection, milkings, herd, grading, future_records, warnings: [] }
+  warnings = find_warnings(milkings, records.milkings, now)
+  Forecast { now, last_collection, milkings, herd, grading, future_records, warnings }
 }
 
 spec fn is_uncollected(milking: Milking, records: Records, now: Moment) -> Bool {

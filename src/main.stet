@@ -88,7 +88,7 @@ fn run(options: Options) -> Text {
     text += report.describe_advice(forecast, outcome, advice, options.max_cows)
   }
 
-  text + report.describe_doubts(forecast)
+  text + report.describe_doubts(forecast) + report.describe_warnings(forecast)
 }
 
 fn main() -> u8 {

@@ -254,3 +254,13 @@ test "the end of a treatment gets no warning, even with a mark after the forecas
     expect_warnings(tankbands(), [])
   })
 }
+
+test "a name in a warning can't send codes to the terminal, or start a line" with scenarios {
+  with_demo(() => {
+    add_row("m.csv", unmarked_milking)
+    edit_file("m.csv", "Geertje", "\"Gee\u{1b}[2J\nrtje\"")
+    edit_file("s.csv", "Geertje", "\"Gee\u{1b}[2J\nrtje\"")
+    safe = missed_mark.replace("Geertje", "Gee\u{fffd}[2J\u{fffd}rtje")
+    expect_warnings(tankbands(), [safe])
+  })
+}

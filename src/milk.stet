@@ -4,6 +4,9 @@ import ./quality { Readings }
 // The name or number that the farm knows a cow by. It's compared exactly as it's spelled.
 pub type Cow = Text where not it.is_empty(), "can't be blank"
 
+// The key that cows are listed by. Shorter first puts cow 9 before cow 10.
+pub fn cow_order(cow: Str) -> (Int, Str) { (cow.size, cow) }
+
 // A volume, exact to the millilitre.
 pub type Litres = Decimal(3)
 

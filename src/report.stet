@@ -7,9 +7,10 @@ import ./diversion { Advice, Diversion }
 import ./forecast { Forecast, Outcome }
 import ./grading { Grade, Window }
 import ./herd { Estimate, Source }
-import ./milk { Cow, Litres }
+import ./milk { Cow, Litres, cow_order }
 import ./quality { Hundredths, Level, Measure }
 import ./tank { Tank }
+import ./warnings { Warning }
 
 pub fn describe_outcome(forecast: Forecast, outcome: Outcome) -> Text {
   start = if forecast.last_collection is some(emptied) {
@@ -98,9 +99,8 @@ fn describe_diversion(forecast: Forecast, likely: Outcome, diversion: Diversion)
   cows = diversion.cows.size.with_noun("cow", "cows")
 
   header: List<Text> = ["Cow", "Milk", "Fat", "Protein", "Cells"]
-  rows = diversion.cows
-    .sorted_by(cow => (cow.size, cow[..]))
-    .map(cow => cow_row(forecast, likely.tank, cow))
+  rows =
+    diversion.cows.sorted_by(cow => cow_order(cow)).map(cow => cow_row(forecast, likely.tank, cow))
   averages =
     Measure.all.map(measure => "{measure.name} {number(measure, grade.rolling.level(measure))}")
 
@@ -134,7 +134,7 @@ pub fn describe_doubts(forecast: Forecast) -> Text {
     }
   }
 
-  rows.sort_by(row => (row[0].size, row[0][..]))  // Shorter first puts cow 9 before cow 10.
+  rows.sort_by(row => cow_order(row[0]))
 
   var text = ""
   if not rows.is_empty() {
@@ -154,6 +154,20 @@ fn describe_doubt(source: Source) -> Text? {
     :fresh_sample(_) => none
     :stale_sample(taken) => "stale sample from {timestamp(taken)}"
     :last_tank => "no sample, so the last tank result stands in"
+  }
+}
+
+// Returns an empty text if there are no warnings.
+pub fn describe_warnings(forecast: Forecast) -> Text {
+  if forecast.warnings.is_empty() { return "" }
+  lines = forecast.warnings.map(warning => replace_control_chars(describe_warning(warning)))
+  "\nCheck the records:\n{lines.join("\n")}\n"
+}
+
+fn describe_warning(warning: Warning) -> Text {
+  match warning {
+    :missed_mark(milking) => "{milking.cow} has an unmarked milking at {timestamp(milking.time)} "
+      + "({litres(milking.litres)}), between marked ones."
   }
 }
 

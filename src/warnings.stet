@@ -1,10 +1,100 @@
 // Finds signs that the records may be misleading the forecast. The records can't say what really
 // happened, so nothing here corrects them or refuses them.
-import ./milk { Cow, Milking }
+import ./milk { Cow, Milking, cow_order }
 
 pub type Warning = missed_mark(Milking)
 
-// Whether the records call for this warning. `uncollected` is the milkings since the last collection.
+// A mark from longer before a milking is taken to belong to another treatment.
+const longest_gap_in_treatment = 48h
+
+// `uncollected` is those of `milkings` that came after the last collection, up to `now`.
+pub fn find_warnings(uncollected: [Milking], milkings: [Milking], now: Moment) -> List<Warning> {
+  proved require uncollected.all_distinct(milking => (milking.cow, milking.time))
+  claim are_in_order(result)
+  claim every warning: Warning {
+    result.has(warning) == is_called_for(warning, uncollected, milkings, now)
+  }
+
+  missed_marks(uncollected, milkings, now)
+}
+
+fn missed_marks(uncollected: [Milking], milkings: [Milking], now: Moment) -> List<Warning> {
+  proved require uncollected.all_distinct(milking => (milking.cow, milking.time))
+  claim are_in_order(result)
+  claim every warning: Warning {
+    result.has(warning)
+      == (warning is :missed_mark(milking)
+        and uncollected.has(milking)
+        and is_missed_mark(milking, milkings, now))
+  }
+
+  marked_by_cow = milkings
+    .filter(milking => milking.withhold and milking.time <= now)
+    .sorted_by(milking => milking.time)
+    .group_by(milking => milking.cow)
+
+  prove every _, marked in marked_by_cow { is_oldest_first(marked) }
+  prove every cow, marked in marked_by_cow {
+    every milking: Milking {
+      marked.has(milking)
+        == (milkings.has(milking)
+          and milking.cow == cow
+          and milking.withhold
+          and milking.time <= now)
+    }
+  }
+
+  var missed = List<Milking>()
+  for at, milking in uncollected {
+    invariant missed == uncollected[..at].filter(each => is_missed_mark(each, milkings, now))
+
+    marked = marked_by_cow.get(milking.cow) else []
+    prove is_oldest_first(marked)
+    prove every other in marked {
+      milkings.has(other) and other.cow == milking.cow and other.withhold and other.time <= now
+    }
+
+    prove every other in milkings {
+      if other.cow == milking.cow and other.withhold and other.time <= now { marked.has(other) }
+    }
+
+    if not milking.withhold and milking.litres > 0 and is_between_marks(milking.time, marked) {
+      prove is_missed_mark(milking, milkings, now)
+      missed.push(milking)
+    } else {
+      prove not is_missed_mark(milking, milkings, now)
+    }
+  }
+
+  prove missed.all_distinct(milking => (milking.cow, milking.time))
+  missed.sort_by(milking => (milking.time, cow_order(milking.cow)))
+  prove every milking: Milking {
+    missed.has(milking) == (uncollected.has(milking) and is_missed_mark(milking, milkings, now))
+  }
+
+  missed.map(milking => Warning.missed_mark(milking))
+}
+
+fn is_between_marks(time: Moment, marked: [Milking]) -> Bool {
+  claim if is_oldest_first(marked) {
+    result
+      == (marked.any(later => time < later.time)
+        and marked.any(earlier => 0s < time - earlier.time <= longest_gap_in_treatment))
+  }
+
+  next = marked.partition_point(milking => milking.time < time)
+  next > 0
+    and time - marked[next - 1].time <= longest_gap_in_treatment
+    and time < marked[marked.size - 1].time
+}
+
+spec fn is_oldest_first(milkings: [Milking]) -> Bool {
+  every later in 0..milkings.size {
+    every earlier in 0..later { milkings[earlier].time <= milkings[later].time }
+  }
+}
+
+// Whether the records call for this warning.
 pub spec fn is_called_for(
   warning: Warning,
   uncollected: [Milking],
