@@ -264,3 +264,47 @@ test "a name in a warning can't send codes to the terminal, or start a line" wit
     expect_warnings(tankbands(), [safe])
   })
 }
+
+const late_cells =
+  "No cells result for the last 2 collections. If the lab is late, the band may change."
+
+test "each result that the last collection lacks gets a warning" with scenarios {
+  with_demo(() => {
+    edit_file("c.csv", "4.40,3.51,265", ",,")
+    result = tankbands()
+    expect result.stdout.contains("cells (1000/mL)   361      227  geometric")
+    expect result.stdout.contains("Likely band: Standard\n")
+    expect_warnings(result, [
+      "No fat result for the last collection. If the lab is late, the band may change.",
+      "No protein result for the last collection. If the lab is late, the band may change.",
+      "No cells result for the last collection. If the lab is late, the band may change.",
+    ])
+  })
+}
+
+// Blanks the cells of the last two collections, and the fat of the one before last.
+fn blank_some_results() {
+  edit_file("c.csv", "4.36,3.54,231", ",3.54,")
+  edit_file("c.csv", "4.40,3.51,265", "4.40,3.51,")
+}
+
+test "only the blanks after a measure's latest result count" with scenarios {
+  with_demo(() => {
+    blank_some_results()
+    expect_warnings(tankbands(), [late_cells])
+  })
+}
+
+test "an empty tank gets its warnings too, after the count of later records" with scenarios {
+  with_demo(() => {
+    blank_some_results()
+    add_row("m.csv", "Ida,2027-01-07T05:00:01+01:00,10,no")
+    add_row("c.csv", "2027-01-07T05:00:00+01:00,234,4.40,3.53,")
+    result = tankbands()
+    expect result.stdout.contains("There's no milk in the tank")
+    expect result.stdout.contains("Left out: 1 record")
+    expect_warnings(result, [
+      "No cells result for the last 3 collections. If the lab is late, the band may change.",
+    ])
+  })
+}
