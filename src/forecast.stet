@@ -58,7 +58,8 @@ pub fn Forecast.new(
   // There's every warning that the records call for, once and in order, and no other.
   claim if succeeds {
     are_in_order(result.warnings) and every warning: Warning {
-      result.warnings.has(warning) == is_called_for(warning, uncollected, records.milkings, now)
+      result.warnings.has(warning)
+        == is_called_for(warning, uncollected, records.milkings, past_collections, now)
     }
   }
 
@@ -93,7 +94,7 @@ pub fn Forecast.new(
     + (records.collections.size - collections.size)
 
   grading = Grading(terms, collections)
-  warnings = find_warnings(milkings, records.milkings, now)
+  warnings = find_warnings(milkings, records.milkings, collections, now)
   Forecast { now, last_collection, milkings, herd, grading, future_records, warnings }
 }
 

@@ -7,7 +7,7 @@ import ./diversion { suggest }
 import ./farms { hour, now, simple_terms }
 import ./forecast { Forecast, Records }
 import ./milk { Collection, Cow, Litres, Milking, Sample }
-import ./quality { ByMeasure, Hundredths, Readings }
+import ./quality { ByMeasure, Hundredths, Measure, Readings }
 import ./warnings { Warning }
 
 const names: List<Cow> = ["a", "b", "c", "d", "e", "f", "g"]
@@ -160,6 +160,13 @@ fn model_warnings(records: Records) -> List<Warning> {
     if has_later and has_earlier { expected.push(:missed_mark(milking)) }
   }
 
+  newest_first = collections.sorted_by(collection => now - collection.time)
+  for at, measure in [Measure.fat, :protein, :cells] {
+    blanks = newest_first.find_where(collection => reading(collection.readings, at) is not none)
+      else collections.size
+    if blanks > 0 { expected.push(:late_result(measure, blanks)) }
+  }
+
   expected
 }
 
@@ -269,4 +276,5 @@ test "so do 3,000 fixed ones, with hundreds of each kind of warning" {
   var given = List<Warning>()
   for seed in 0..3000 { given += compare_warnings(u64(seed)) }
   expect given.count(warning => warning is :missed_mark(_)) > 300
+  expect given.count(warning => warning is :late_result(_, _)) > 300
 }

@@ -168,6 +168,10 @@ fn describe_warning(warning: Warning) -> Text {
   match warning {
     :missed_mark(milking) => "{milking.cow} has an unmarked milking at {timestamp(milking.time)} "
       + "({litres(milking.litres)}), between marked ones."
+    :late_result(measure, count) => {
+      span = if count == 1 { "collection" } else { "{count} collections" }
+      "No {measure.name} result for the last {span}. If the lab is late, the band may change."
+    }
   }
 }
 

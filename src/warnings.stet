@@ -1,18 +1,24 @@
 // Finds signs that the records may be misleading the forecast. The records can't say what really
 // happened, so nothing here corrects them or refuses them.
-import ./milk { Cow, Milking, cow_order }
+import ./milk { Collection, Cow, Milking, cow_order }
+import ./quality { Measure }
 
-pub type Warning = missed_mark(Milking)
+pub type Warning = missed_mark(Milking) | late_result(measure: Measure, collections: Size)
 
 // A mark from longer before a milking is taken to belong to another treatment.
 const longest_gap_in_treatment = 48h
 
 // `uncollected` is those of `milkings` that came after the last collection, up to `now`.
-pub fn find_warnings(uncollected: [Milking], milkings: [Milking], now: Moment) -> List<Warning> {
+pub fn find_warnings(
+  uncollected: [Milking],
+  milkings: [Milking],
+  past_collections: [Collection],
+  now: Moment,
+) -> List<Warning> {
   proved require uncollected.all_distinct(milking => (milking.cow, milking.time))
   claim are_in_order(result)
   claim every warning: Warning {
-    result.has(warning) == is_called_for(warning, uncollected, milkings, now)
+    result.has(warning) == is_called_for(warning, uncollected, milkings, past_collections, now)
   }
 
   missed_marks(uncollected, milkings, now)
@@ -99,10 +105,13 @@ pub spec fn is_called_for(
   warning: Warning,
   uncollected: [Milking],
   milkings: [Milking],
+  past_collections: [Collection],
   now: Moment,
 ) -> Bool {
   match warning {
     :missed_mark(milking) => uncollected.has(milking) and is_missed_mark(milking, milkings, now)
+    :late_result(measure, count) =>
+      count > 0 and count == trailing_blanks(measure, past_collections)
   }
 }
 
@@ -117,6 +126,9 @@ spec fn comes_before(first: Warning, second: Warning) -> Bool {
   match (first, second) {
     (:missed_mark(a), :missed_mark(b)) =>
       a.time < b.time or (a.time == b.time and is_listed_before(a.cow, b.cow))
+    (:late_result(a, _), :late_result(b, _)) =>
+      (a, b) is (:fat, :protein) | (:fat, :cells) | (:protein, :cells)
+    else => first is :missed_mark(_)
   }
 }
 
@@ -131,4 +143,11 @@ spec fn is_missed_mark(milking: Milking, milkings: [Milking], now: Moment) -> Bo
     and any earlier in milkings {
       earlier.cow == milking.cow and earlier.withhold and 0s < milking.time - earlier.time <= 48h
     }
+}
+
+// How many collections have no result, and aren't followed by one.
+spec fn trailing_blanks(measure: Measure, collections: [Collection]) -> Int {
+  collections.count(blank => every other in collections {
+    other.time < blank.time or other.readings.level(measure) is none
+  })
 }
