@@ -12,10 +12,6 @@
 4. **When is a sample stale, and what then?** After 42 days, the longest usual gap in milk recording,
    unless the caller says otherwise. It's marked and still used, since it's the best that we know.
 5. **How short is "a short list"?** Five cows at most, unless the caller says otherwise.
-6. **Is a blank tank result untested, or still at the lab?** We take it as untested, so the average
-   reaches back to an older result, and the report doesn't say so. If it's only late, the buyer will
-   count it. In the demo, blanking the last results turns Reduced into Standard, and suggests a list
-   for Premium that would miss it. We could warn of each collection that's skipped, or estimate it.
 7. **May a cow be diverted for a measure that she was never sampled for?** Today she may, if she has
    a sample of another. Her value is then the last tank's, marked "(no sample)", so her milk may be
    lost for nothing. We could suggest only cows with all three, but would then find no list on a
@@ -51,6 +47,8 @@
 - A milking at the very time of a collection went with that collection.
 - A collection with no result for a measure still empties the tank. That measure's average reaches
   back to earlier results, and uses fewer if there aren't enough.
+- Since the lab may only be late, a warning counts the collections after each measure's latest result,
+  or all of them if it has none, whatever the averaging rule. A blank before a later result gets none.
 - The tank's estimate and each rolling average are rounded as a lab reports them, to 0.01% or 1,000
   cells, with halves going up. Bands go by the rounded averages, and a value on a limit meets it.
 - Of two readings of a cow's measure from the same moment, the worse counts.

@@ -21,7 +21,7 @@ pub fn find_warnings(
     result.has(warning) == is_called_for(warning, uncollected, milkings, past_collections, now)
   }
 
-  missed_marks(uncollected, milkings, now)
+  missed_marks(uncollected, milkings, now) + late_results(past_collections)
 }
 
 fn missed_marks(uncollected: [Milking], milkings: [Milking], now: Moment) -> List<Warning> {
@@ -98,6 +98,30 @@ spec fn is_oldest_first(milkings: [Milking]) -> Bool {
   every later in 0..milkings.size {
     every earlier in 0..later { milkings[earlier].time <= milkings[later].time }
   }
+}
+
+fn late_results(collections: [Collection]) -> List<Warning> {
+  claim are_in_order(result)
+  claim every warning: Warning {
+    result.has(warning)
+      == (warning is :late_result(measure, count)
+        and count > 0
+        and count == trailing_blanks(measure, collections))
+  }
+
+  Measure.all.filter_map(measure => {
+    count = collections_since_result(measure, collections)
+    if count == 0 { return none }
+    Warning.late_result(measure, count)
+  })
+}
+
+fn collections_since_result(measure: Measure, collections: [Collection]) -> Size {
+  claim result == trailing_blanks(measure, collections)
+
+  tested = collections.filter(collection => collection.readings.level(measure) is not none)
+  latest = tested.max_by(collection => collection.time) else return collections.size
+  collections.count(collection => collection.time > latest.time)
 }
 
 // Whether the records call for this warning.
