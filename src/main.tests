@@ -308,3 +308,46 @@ test "an empty tank gets its warnings too, after the count of later records" wit
     ])
   })
 }
+
+const unknown_bertha = "bertha has a sample but no milking."
+
+fn misspell_bertha_and_sample_jet() {
+  edit_file("s.csv", "Bertha,2027", "bertha,2027")
+  add_row("s.csv", "Jet,2026-11-26T05:00:00+01:00,4.40,3.50,90")
+}
+
+test "each name with a sample but no milking gets a warning" with scenarios {
+  with_demo(() => {
+    misspell_bertha_and_sample_jet()
+    result = tankbands()
+    expect result.stdout.contains("Likely band: Standard\n")
+    expect_warnings(result, ["Jet has a sample but no milking.", unknown_bertha])
+  })
+}
+
+test "but not if her sample is stale" with scenarios {
+  with_demo(() => {
+    misspell_bertha_and_sample_jet()
+    expect_warnings(tankbands("--stale-days 41"), [unknown_bertha])
+
+    edit_file("s.csv", "2026-11-26T05:00:00", "2026-11-26T04:59:59")
+    expect_warnings(tankbands(), [unknown_bertha])
+  })
+}
+
+test "nor if she has a milking that was collected long ago" with scenarios {
+  with_demo(() => {
+    misspell_bertha_and_sample_jet()
+    add_row("m.csv", "Jet,2026-12-01T06:00:00+01:00,8,no")
+    expect_warnings(tankbands(), [unknown_bertha])
+  })
+}
+
+test "the three kinds of warning come in order, and a name is given once" with scenarios {
+  with_demo(() => {
+    add_row("m.csv", unmarked_milking)
+    blank_some_results()
+    edit_file("s.csv", "Bertha", "bertha")
+    expect_warnings(tankbands(), [missed_mark, late_cells, unknown_bertha])
+  })
+}
