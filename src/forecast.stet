@@ -58,8 +58,9 @@ pub fn Forecast.new(
   // There's every warning that the records call for, once and in order, and no other.
   claim if succeeds {
     are_in_order(result.warnings) and every warning: Warning {
-      result.warnings.has(warning)
-        == is_called_for(warning, uncollected, records.milkings, past_collections, now)
+      result.warnings.has(warning) == is_called_for(
+        warning, uncollected, records.milkings, past_samples, past_collections, freshness,
+      )
     }
   }
 
@@ -88,13 +89,14 @@ pub fn Forecast.new(
 
   prove every milking in milkings { milking.withhold or cows.has(milking.cow) }
 
-  herd = estimate_herd(cows, samples, collections, Freshness { now, max_age: max_sample_age })
+  age_limit = Freshness { now, max_age: max_sample_age }
+  herd = estimate_herd(cows, samples, collections, age_limit)
   future_records = records.milkings.count(milking => milking.time > now)
     + (records.samples.size - samples.size)
     + (records.collections.size - collections.size)
 
   grading = Grading(terms, collections)
-  warnings = find_warnings(milkings, records.milkings, collections, now)
+  warnings = find_warnings(milkings, records.milkings, samples, collections, age_limit)
   Forecast { now, last_collection, milkings, herd, grading, future_records, warnings }
 }
 

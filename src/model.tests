@@ -146,7 +146,7 @@ fn real_tank(forecast: Forecast, cows: [Cow]) -> ModelTank {
   }
 }
 
-fn model_warnings(records: Records) -> List<Warning> {
+fn model_warnings(records: Records, stale_days: Int = 42) -> List<Warning> {
   milkings = records.milkings.filter(milking => milking.time <= now)
   collections = records.collections.filter(collection => collection.time <= now)
 
@@ -165,6 +165,13 @@ fn model_warnings(records: Records) -> List<Warning> {
     blanks = newest_first.find_where(collection => reading(collection.readings, at) is not none)
       else collections.size
     if blanks > 0 { expected.push(:late_result(measure, blanks)) }
+  }
+
+  for sample in records.samples.sorted_by(each => (each.cow.size, each.cow[..])) {
+    if milkings.any(milking => milking.cow == sample.cow) { continue }
+    if now - 24h * stale_days <= sample.time <= now {
+      expected.push_unique(:unknown_cow(sample.cow))
+    }
   }
 
   expected
@@ -248,8 +255,15 @@ fn careless_records(edit rng: Rng) -> Records {
     oldest = Readings { fat: 4.30, protein: 3.50, cells: 200 }
     samples.push(Sample { cow, time: hour(-5000), readings: oldest })
 
+    for _ in 0..rng.below(4) {
+      time = time_near(edit rng, 24 * rng.below(5))
+      samples.push(Sample { cow, time, readings: random_readings(edit rng, 35) })
+    }
+
+    // A cow that's seldom milked may have no milking, or only a marked, collected or later one.
+    is_seldom_milked = rng.below(2) == 0
     for day in -2..5 {
-      if rng.below(4) == 0 { continue }
+      if (rng.below(6) > 0) == is_seldom_milked { continue }
       time = time_near(edit rng, 24 * day)
       litres = Litres.units(rng.below(5))
       milkings.push(Milking { cow, time, litres, withhold: rng.below(2) == 0 })
@@ -265,8 +279,9 @@ fn careless_records(edit rng: Rng) -> Records {
 fn compare_warnings(seed: u64) -> List<Warning> {
   var rng = random.new(seed)
   records = careless_records(edit rng)
-  expected = model_warnings(records)
-  expect Forecast(records, simple_terms, now).warnings == expected
+  stale_days = rng.below(4)
+  expected = model_warnings(records, stale_days)
+  expect Forecast(records, simple_terms, now, 24h * stale_days).warnings == expected
   expected
 }
 
@@ -277,4 +292,5 @@ test "so do 3,000 fixed ones, with hundreds of each kind of warning" {
   for seed in 0..3000 { given += compare_warnings(u64(seed)) }
   expect given.count(warning => warning is :missed_mark(_)) > 300
   expect given.count(warning => warning is :late_result(_, _)) > 300
+  expect given.count(warning => warning is :unknown_cow(_)) > 300
 }

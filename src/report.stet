@@ -172,6 +172,7 @@ fn describe_warning(warning: Warning) -> Text {
       span = if count == 1 { "collection" } else { "{count} collections" }
       "No {measure.name} result for the last {span}. If the lab is late, the band may change."
     }
+    :unknown_cow(cow) => "{cow} has a sample but no milking."
   }
 }
 

@@ -1,9 +1,13 @@
 // Finds signs that the records may be misleading the forecast. The records can't say what really
 // happened, so nothing here corrects them or refuses them.
-import ./milk { Collection, Cow, Milking, cow_order }
+import ./herd { Freshness }
+import ./milk { Collection, Cow, Milking, Sample, cow_order }
 import ./quality { Measure }
 
-pub type Warning = missed_mark(Milking) | late_result(measure: Measure, collections: Size)
+pub type Warning =
+  | missed_mark(Milking)
+  | late_result(measure: Measure, collections: Size)
+  | unknown_cow(Cow)
 
 // A mark from longer before a milking is taken to belong to another treatment.
 const longest_gap_in_treatment = 48h
@@ -12,16 +16,18 @@ const longest_gap_in_treatment = 48h
 pub fn find_warnings(
   uncollected: [Milking],
   milkings: [Milking],
+  past_samples: [Sample],
   past_collections: [Collection],
-  now: Moment,
+  freshness: Freshness,
 ) -> List<Warning> {
   proved require uncollected.all_distinct(milking => (milking.cow, milking.time))
   claim are_in_order(result)
   claim every warning: Warning {
-    result.has(warning) == is_called_for(warning, uncollected, milkings, past_collections, now)
+    result.has(warning)
+      == is_called_for(warning, uncollected, milkings, past_samples, past_collections, freshness)
   }
 
-  missed_marks(uncollected, milkings, now) + late_results(past_collections)
+  missed_marks(uncollected, milkings, freshness.now) + late_results(past_collections)
 }
 
 fn missed_marks(uncollected: [Milking], milkings: [Milking], now: Moment) -> List<Warning> {
@@ -129,13 +135,16 @@ pub spec fn is_called_for(
   warning: Warning,
   uncollected: [Milking],
   milkings: [Milking],
+  past_samples: [Sample],
   past_collections: [Collection],
-  now: Moment,
+  freshness: Freshness,
 ) -> Bool {
   match warning {
-    :missed_mark(milking) => uncollected.has(milking) and is_missed_mark(milking, milkings, now)
+    :missed_mark(milking) =>
+      uncollected.has(milking) and is_missed_mark(milking, milkings, freshness.now)
     :late_result(measure, count) =>
       count > 0 and count == trailing_blanks(measure, past_collections)
+    :unknown_cow(cow) => is_unknown(cow, milkings, past_samples, freshness)
   }
 }
 
@@ -152,7 +161,8 @@ spec fn comes_before(first: Warning, second: Warning) -> Bool {
       a.time < b.time or (a.time == b.time and is_listed_before(a.cow, b.cow))
     (:late_result(a, _), :late_result(b, _)) =>
       (a, b) is (:fat, :protein) | (:fat, :cells) | (:protein, :cells)
-    else => first is :missed_mark(_)
+    (:unknown_cow(a), :unknown_cow(b)) => is_listed_before(a, b)
+    else => first is :missed_mark(_) or second is :unknown_cow(_)
   }
 }
 
@@ -174,4 +184,10 @@ spec fn trailing_blanks(measure: Measure, collections: [Collection]) -> Int {
   collections.count(blank => every other in collections {
     other.time < blank.time or other.readings.level(measure) is none
   })
+}
+
+spec fn is_unknown(cow: Cow, milkings: [Milking], samples: [Sample], freshness: Freshness) -> Bool {
+  (any sample in samples {
+    sample.cow == cow and freshness.now - sample.time <= freshness.max_age
+  }) and every milking in milkings { milking.cow != cow or milking.time > freshness.now }
 }
