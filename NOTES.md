@@ -16,9 +16,6 @@
    a sample of another. Her value is then the last tank's, marked "(no sample)", so her milk may be
    lost for nothing. We could suggest only cows with all three, but would then find no list on a
    farm that only samples cell counts.
-8. **Should a sample that matches no milked cow be reported?** It's ignored, since a dry or sold cow
-   has such samples. But so is a misspelled one: with "bertha" on her latest sample, the demo uses
-   her older one and says Standard, not Reduced. We could list such names.
 9. **Can a diversion cost too much?** We set no limit, so a list may pour away 500 L to leave 0.1 L,
    and one cow with much milk is preferred to two with little. We could take a least volume, or prices.
 11. **Must a file end with a line break?** No, since CSV doesn't ask for one. So a file that's cut off
@@ -64,4 +61,6 @@
 - Terms are refused if they have an unknown field, no band, two bands with one name, or a band that
   could never be given because an earlier one takes all its tanks.
 - A cow's name is matched exactly, apart from any kind of space around it in a file. So 012 isn't 12.
+- A sample whose name has no milking goes into no estimate. Unless it's stale, the name gets a warning,
+  even if all the sample's results are blank. Any milking counts, even a marked or collected one.
 - The report gives every time in UTC.

@@ -11,6 +11,8 @@ pub type Herd = Map<Cow, ByMeasure<Estimate>>
 // The time of the forecast, and the age above which a sample is stale.
 pub data Freshness { now: Moment, max_age: Duration }
 
+pub fn Freshness.is_stale(self, taken: Moment) -> Bool { @now - taken > @max_age }
+
 // Neither the cow nor the tank has ever been tested for this measure.
 pub data NoEvidence { cow: Cow, measure: Measure }
 
@@ -147,7 +149,7 @@ fn estimate(
     source: :last_tank,
   }
 
-  is_stale = freshness.now - time > freshness.max_age
+  is_stale = freshness.is_stale(time)
   Estimate { level, source: if is_stale { :stale_sample(time) } else { :fresh_sample(time) } }
 }
 

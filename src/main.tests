@@ -142,7 +142,23 @@ test "an empty tank has no band, and later records are counted" with scenarios {
   with_demo(() => {
     report = tankbands(at: "2027-01-06T05:00:00+01:00").stdout
     expect report.contains("There's no milk in the tank, so it has no band.\n")
-    expect report.ends_with("Left out: 18 records dated after 2027-01-06T04:00:00Z.\n")
+
+    // Every milking is still to come, so each cow with a fresh sample is named.
+    ending = """
+      Left out: 18 records dated after 2027-01-06T04:00:00Z.
+
+      Check the records:
+      Anna has a sample but no milking.
+      Clara has a sample but no milking.
+      Femke has a sample but no milking.
+      Bertha has a sample but no milking.
+      Dirkje has a sample but no milking.
+      Hiltje has a sample but no milking.
+      Geertje has a sample but no milking.
+
+      """
+
+    expect report.ends_with(ending)
   })
 }
 

@@ -27,7 +27,9 @@ pub fn find_warnings(
       == is_called_for(warning, uncollected, milkings, past_samples, past_collections, freshness)
   }
 
-  missed_marks(uncollected, milkings, freshness.now) + late_results(past_collections)
+  missed_marks(uncollected, milkings, freshness.now)
+    + late_results(past_collections)
+    + unknown_cows(milkings, past_samples, freshness)
 }
 
 fn missed_marks(uncollected: [Milking], milkings: [Milking], now: Moment) -> List<Warning> {
@@ -128,6 +130,31 @@ fn collections_since_result(measure: Measure, collections: [Collection]) -> Size
   tested = collections.filter(collection => collection.readings.level(measure) is not none)
   latest = tested.max_by(collection => collection.time) else return collections.size
   collections.count(collection => collection.time > latest.time)
+}
+
+fn unknown_cows(milkings: [Milking], samples: [Sample], freshness: Freshness) -> List<Warning> {
+  claim are_in_order(result)
+  claim every warning: Warning {
+    result.has(warning)
+      == (warning is :unknown_cow(cow) and is_unknown(cow, milkings, samples, freshness))
+  }
+
+  fresh = samples.filter(sample => not freshness.is_stale(sample.time))
+  var unknown = Set.of(fresh.map(sample => sample.cow))
+  for at, milking in milkings {
+    invariant every cow: Cow {
+      unknown.has(cow) == is_unknown(cow, milkings[..at], samples, freshness)
+    }
+
+    if milking.time <= freshness.now { unknown.swap_remove(milking.cow) }
+  }
+
+  cows = unknown.keys().sorted_by(cow => cow_order(cow))
+  prove every cow: Cow {
+    cows.has(cow) == is_unknown(cow, milkings, samples, freshness)
+  }
+
+  cows.map(cow => Warning.unknown_cow(cow))
 }
 
 // Whether the records call for this warning.
