@@ -1,27 +1,7 @@
 # Notes
 
 ## Open questions about the spec
-1. **Which milk is in "the next tank"?** We take the milkings after the last collection, up to the
-   time of the forecast, and invent none. A diversion covers all of a cow's milkings in that period.
-   Milk that's already mixed can't be taken out, so to plan ahead, give the milkings that you expect
-   and the time of the coming collection.
-2. **Does marked milk ever reach the tank?** We take it that the robot obeys the mark, so marked milk
-   always counts as diverted. The records can't say that it went into the tank by mistake.
-3. **What is each measure's averaging rule?** The spec names none, so the buyer's terms give one for
-   each measure: arithmetic, weighted by volume or geometric, over a number of collections.
-4. **When is a sample stale, and what then?** After 42 days, the longest usual gap in milk recording,
-   unless the caller says otherwise. It's marked and still used, since it's the best that we know.
-5. **How short is "a short list"?** Five cows at most, unless the caller says otherwise.
-7. **May a cow be diverted for a measure that she was never sampled for?** Today she may, if she has
-   a sample of another. Her value is then the last tank's, marked "(no sample)", so her milk may be
-   lost for nothing. We could suggest only cows with all three, but would then find no list on a
-   farm that only samples cell counts.
-9. **Can a diversion cost too much?** We set no limit, so a list may pour away 500 L to leave 0.1 L,
-   and one cow with much milk is preferred to two with little. We could take a least volume, or prices.
-11. **Must a file end with a line break?** No, since CSV doesn't ask for one. So a file that's cut off
-    in its last number is believed: the demo with 26 for 265 says Premium. We could refuse such files.
-12. **What if the search runs out of steps before it has a list?** It says so and stops, without
-    trying longer lists, which may be easy to find. We could give those some steps of their own.
+None.
 
 ## Rules that must always hold
 1. Milk that I marked for withholding is never in the tank that's graded.
@@ -37,20 +17,34 @@
 9. A warning never changes a volume, an estimate, a band, a suggested list or the exit code.
 
 ## Other rules
-- Records dated after the forecast's time are left out, and the report counts them.
+- The next tank has the milkings after the last collection, up to the time of the forecast, and none
+  is invented. A diversion covers all of a cow's milkings in that period. Milk that's already mixed
+  can't be taken out, so to plan ahead, give the milkings that you expect and the collection's time.
+- Records dated after the forecast's time are left out, and the report counts them. They play no part
+  in a warning, so a cow whose milkings are all later counts as having none.
+- The robot is taken to obey the mark, so marked milk always counts as diverted.
 - A mark covers one milking, so an unmarked one between marked ones goes into the tank. It gets a
   warning if it's of more than 0 litres and since the last collection, and that cow has both a later
   marked milking and one at most 48 hours earlier, which may be from before the last collection.
 - A milking at the very time of a collection went with that collection.
+- The buyer's terms give each measure's averaging rule: arithmetic, weighted by volume or geometric,
+  over a number of collections.
 - A collection with no result for a measure still empties the tank. That measure's average reaches
   back to earlier results, and uses fewer if there aren't enough.
 - Since the lab may only be late, a warning counts the collections after each measure's latest result,
   or all of them if it has none, whatever the averaging rule. A blank before a later result gets none.
 - The tank's estimate and each rolling average are rounded as a lab reports them, to 0.01% or 1,000
   cells, with halves going up. Bands go by the rounded averages, and a value on a limit meets it.
+- A sample is stale after 42 days, unless the caller says otherwise. It's marked, and still used.
 - Of two readings of a cow's measure from the same moment, the worse counts.
 - If a cow has no sample of a measure, the latest tank result stands in. If there's none of those
   either, the forecast is refused, unless all her milk is marked.
+- A suggested list has five cows at most, unless the caller says otherwise.
+- A cow may be diverted for a measure that she was never sampled for, if she has a sample of another.
+  Her value is then the last tank's, marked "(no sample)".
+- A diversion's cost has no limit. A list may pour away 500 L to leave 0.1 L, and one cow with much
+  milk is preferred to two with little.
+- If the search runs out of steps, it says so and stops, without trying longer lists.
 - Each better band gets at most one list. A list that reaches two bands is given for the better one.
   Lists are judged on the next collection alone, and not on what the lost milk is worth.
 - An empty tank has no band. Nor does one whose averages meet none of the buyer's bands.
@@ -58,9 +52,13 @@
   one time, a collection of 0 litres, a result of 0, and a number with more decimals than we keep
   (three for litres, two for percentages and none for cells).
 - So are a record of over a million litres, over 100% or over a billion cells per mL.
+- A file needn't end with a line break, so one that's cut off in its last number is believed.
 - Terms are refused if they have an unknown field, no band, two bands with one name, or a band that
   could never be given because an earlier one takes all its tanks.
 - A cow's name is matched exactly, apart from any kind of space around it in a file. So 012 isn't 12.
 - A sample whose name has no milking goes into no estimate. Unless it's stale, the name gets a warning,
   even if all the sample's results are blank. Any milking counts, even a marked or collected one.
+- Warnings end the report, even with `--divert` or an empty tank. Missed marks come first, by time and
+  then by cow, then late results for fat, protein and cells, and then unknown names, by cow.
+- Cows are listed with shorter names first, and then by character code, so Jet is before bertha.
 - The report gives every time in UTC.

@@ -34,6 +34,9 @@ Part of what that prints:
 Add `--divert Bertha` to recalculate the tank without her. `--help` lists the other options. The exit
 code is 0 for a report, whatever its band, 2 for input that can't be used and 3 if output was lost.
 
+If a suggested cow is shown with "(no sample)", sample her before you divert her. That value is the
+last tank's and not hers, so her milk could be lost for nothing.
+
 | File | What it holds |
 |-|-|
 | milkings | `cow`, `time`, `litres`, and `withhold`, which is `yes` or `no` |
@@ -43,6 +46,23 @@ code is 0 for a report, whatever its band, 2 for input that can't be used and 3 
 
 Fat and protein are percentages, and cells are thousands per mL. Leave one blank if it wasn't tested.
 Times are RFC 3339, with an offset. A CSV file with semicolons has decimal commas, as in Dutch.
+A file that's cut off in its last number is believed: the demo with 26 for 265 says Premium.
+
+## Warnings
+
+If the records may be misleading the forecast, the report ends like this:
+
+    Check the records:
+    Geertje has an unmarked milking at 2027-01-06T11:11:00Z (5 L), between marked ones.
+    No cells result for the last 2 collections. If the lab is late, the band may change.
+    bertha has a sample but no milking.
+
+The forecast still takes the records as they are. The unmarked milk is in the tank, the average
+reaches back to older results, and bertha's sample isn't used. So correct any slip, and run it again.
+
+The warnings have limits. A mark that's missed at the start or end of a treatment can't be seen: there
+has to be a later marked milking, and one at most 48 hours earlier. And a cow that was lately dried
+off may be named, if her sample isn't stale yet and the file has none of her milkings.
 
 ## Use it as a library
 
@@ -55,6 +75,8 @@ import farm/tankbands { Forecast, Records, Terms, suggest }
 
 pub fn print_advice(records: Records, terms: Terms) {
   forecast = Forecast(records, terms, Clock.now())
+  for warning in forecast.warnings { Console.print("Check the records: {warning}") }
+
   grade = forecast.outcome().grade else return Console.print("The tank is empty.")
   Console.print("Rolling cell count: {grade.rolling.cells}")
 
@@ -68,7 +90,9 @@ pub fn print_advice(records: Records, terms: Terms) {
 ```
 
 `forecast.herd` has each cow's estimates, and says which are stale. `forecast.outcome(cows)`
-recalculates the tank without any cows that you choose.
+recalculates the tank without any cows that you choose. `forecast.warnings` has the report's warnings,
+in the same order. Each is a `Warning`: `:missed_mark(milking)`, `:late_result(measure, collections)`
+or `:unknown_cow(cow)`.
 
 ## How sure it is
 
@@ -93,6 +117,8 @@ recalculates the tank without any cows that you choose.
 - `Forecast` refuses records exactly when a past collection or an uncollected milking is repeated, or
   when an uncollected, unmarked milking, even of 0 litres, has a measure that neither a sample nor a
   tank result gives.
+- A forecast has every warning that the rules in NOTES.md call for, once and in order, and no other,
+  whatever the order of the records. All of the above holds whether there are warnings or not.
 
 The proofs start at `Records` and `Terms`, and end at the `Forecast`, `Outcome` and `Advice`. Those
 on suggestions would hold if nothing were ever suggested.
@@ -103,8 +129,8 @@ on suggestions would hold if nothing were ever suggested.
   That's compared with trying every list, on thousands of small farms, including ones with extreme
   values, limits that are only just met, and many bands that ask for different things.
 - Reading the files and the options, including the mark for withholding.
-- The report, including that it lists each stale estimate and stand-in, and its count of later
-  records.
+- The report, including that it lists each stale estimate and stand-in, its count of later
+  records, and that it prints each warning and still exits with 0.
 
 **Checked as it runs:** the proofs don't rule out every crash. Some sums, indexes and lookups are
 still checked at run time, so a bug there would stop the program and not give a wrong answer.

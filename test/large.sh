@@ -59,3 +59,15 @@ sed 's/600/1/; s/4.40/4.41/; s/3.50/3.51/' terms.json > harder.json
 mv harder.json terms.json
 forecast --max-cows 5000
 expect_text 'The search was cut short'
+
+# One cow is milked every second since the last collection, and every other milking is marked. That
+# would take minutes if each unmarked one were compared with all her marks.
+awk 'BEGIN {
+  print "cow,time,litres,withhold"
+  for (second = 250001; second >= 1; second--)
+    printf "1,2026-12-%02dT%02d:%02d:%02dZ,1,%s\n", 26 + int(second / 86400),
+      int(second / 3600) % 24, int(second / 60) % 60, second % 60, (second % 2 ? "yes" : "no")
+}' > milkings.csv
+forecast
+[ "$(grep -c 'between marked ones' out)" = 125000 ] || { echo 'wrong count of marks'; exit 1; }
+[ "$(grep -c 'but no milking' out)" = 4999 ] || { echo 'wrong count of unknown cows'; exit 1; }

@@ -10,13 +10,21 @@ stet add "$project" farm/tankbands
 cp "$project"/demo/* src/
 
 cat > src/main.stet <<'END'
-import farm/tankbands { Forecast, Records, suggest }
+import farm/tankbands { Forecast, Records, Warning, suggest }
 import time
 
 const milkings: [u8] = embed "milkings.csv"
 const samples: [u8] = embed "samples.csv"
 const collections: [u8] = embed "collections.csv"
 const terms_file: [u8] = embed "terms.json"
+
+fn describe(warning: Warning) -> Text {
+  match warning {
+    :missed_mark(milking) => "unmarked: {milking.cow} {milking.litres}"
+    :late_result(measure, count) => "late: {measure.name} {count}"
+    :unknown_cow(cow) => "unknown: {cow}"
+  }
+}
 
 fn main() {
   terms = tankbands.read_terms(terms_file.utf8_lossy())
@@ -31,8 +39,18 @@ fn main() {
   for diversion in suggest(forecast).diversions {
     Console.print("{terms.bands[diversion.band].name}: {diversion.cows.join(", ")}")
   }
+
+  for warning in forecast.warnings { Console.print(describe(warning)) }
 }
 END
 
 stet run src/main.stet > out
 printf 'Premium: Bertha, Dirkje\nStandard: Bertha\n' | diff - out
+
+# With a slip of each kind in the files, the program gets the warnings as values.
+echo 'Geertje,2027-01-06T12:11:00+01:00,5,no' >> src/milkings.csv
+sed 's/,265$/,/' "$project"/demo/collections.csv > src/collections.csv
+sed 's/Bertha/bertha/' "$project"/demo/samples.csv > src/samples.csv
+stet run src/main.stet > out
+grep -v '^Premium:' out > warnings
+printf 'unmarked: Geertje 5.000\nlate: cells 1\nunknown: bertha\n' | diff - warnings
