@@ -5,14 +5,14 @@ import ./milk { Collection, Cow, Milking, Sample, cow_order }
 import ./quality { Measure }
 
 pub type Warning =
-  | missed_mark(Milking)
-  | late_result(measure: Measure, collections: Size)
-  | unknown_cow(Cow)
+  | missed_mark(Milking)                              // An unmarked milking between marked ones.
+  | late_result(measure: Measure, collections: Size)  // Those since the measure's latest result.
+  | unknown_cow(Cow)                                  // A name with a fresh sample, but no milking.
 
 // A mark from longer before a milking is taken to belong to another treatment.
 const longest_gap_in_treatment = 48h
 
-// `uncollected` is those of `milkings` that came after the last collection, up to `now`.
+// `uncollected` is those of `milkings` that came after the last collection, up to the forecast.
 pub fn find_warnings(
   uncollected: [Milking],
   milkings: [Milking],
@@ -47,6 +47,7 @@ fn missed_marks(uncollected: [Milking], milkings: [Milking], now: Moment) -> Lis
     .sorted_by(milking => milking.time)
     .group_by(milking => milking.cow)
 
+  // Grouping keeps the order of time, which the binary search needs.
   prove every _, marked in marked_by_cow { is_oldest_first(marked) }
   prove every cow, marked in marked_by_cow {
     every milking: Milking {
@@ -63,6 +64,8 @@ fn missed_marks(uncollected: [Milking], milkings: [Milking], now: Moment) -> Lis
     invariant missed == uncollected[..at].filter(each => is_missed_mark(each, milkings, now))
 
     marked = marked_by_cow.get(milking.cow) else []
+
+    // These are all of her marked milkings up to now, and no others.
     prove is_oldest_first(marked)
     prove every other in marked {
       milkings.has(other) and other.cow == milking.cow and other.withhold and other.time <= now
@@ -89,6 +92,7 @@ fn missed_marks(uncollected: [Milking], milkings: [Milking], now: Moment) -> Lis
   missed.map(milking => Warning.missed_mark(milking))
 }
 
+// `marked` is one cow's marked milkings, oldest first.
 fn is_between_marks(time: Moment, marked: [Milking]) -> Bool {
   claim if is_oldest_first(marked) {
     result
