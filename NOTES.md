@@ -4,22 +4,23 @@
 None.
 
 ## Rules that must always hold
-1. Milk that I marked for withholding is never in the tank that's graded.
-2. The tank and the diverted milk add up exactly to what was milked.
+1. Milk that's marked for withholding, whether milked or expected, is never in the tank that's graded.
+2. The tank and the diverted milk add up exactly, both for what was milked and for what's expected.
 3. If I divert the cows that are suggested, the recalculated tank reaches the stated band on fat,
    protein and cell count, and that band is better than the one I'd get anyway.
 4. I'm told the best band whose limits my rolling averages all meet, and never one that they miss.
 5. Each measure is averaged by the buyer's rule for it, over the latest collections.
 6. An estimate that rests on an old sample, or on none, is always marked.
 7. A suggested list is within my limit and has no cow twice. It never has a cow with no sample at all
-   or no milk in the tank, and it never empties the tank.
+   or no unmarked milk to divert, and it never leaves the tank empty.
 8. I get every warning that the rules call for, once, and no others, whatever the order of my records.
 9. A warning never changes a volume, an estimate, a band, a suggested list or the exit code.
+10. When I plan, milk that's already in the tank stays there. A suggested list reaches its band with
+    only its cows' expected milk diverted.
 
 ## Other rules
-- The next tank has the milkings after the last collection, up to the time of the forecast, and none
-  is invented. A diversion covers all of a cow's milkings in that period. Milk that's already mixed
-  can't be taken out, so to plan ahead, give the milkings that you expect and the collection's time.
+- The next tank has the milkings after the last collection, up to the time of the forecast. Unless
+  I plan, that's all that it has, and a diversion covers all of a cow's milkings in that period.
 - Records dated after the forecast's time are left out, and the report counts them. They play no part
   in a warning, so a cow whose milkings are all later counts as having none.
 - The robot is taken to obey the mark, so marked milk always counts as diverted.
@@ -60,5 +61,28 @@ None.
   even if all the sample's results are blank. Any milking counts, even a marked or collected one.
 - Warnings end the report, even with `--divert` or an empty tank. Missed marks come first, by time and
   then by cow, then late results for fat, protein and cells, and then unknown names, by cow.
+  The two kinds for planning come last, together by cow.
 - Cows are listed with shorter names first, and then by character code, so Jet is before bertha.
 - The report gives every time in UTC.
+
+### When planning
+- The next collection must be after the forecast's time, by 7 days (168 hours) at most.
+- A cow's recent milkings are those of the 72 hours up to the forecast, both ends included, even marked
+  or collected ones. An unmarked one of 0 litres is a failed visit, and isn't among them.
+- Two recent milkings of a cow at one time are refused. Since the last collection, a failed visit at
+  the time of another of her milkings is refused too, as it is without a plan.
+- Nothing is expected of a cow with no recent milking, and she gets no warning for that. Nothing is
+  expected if her latest is over 24 hours old, and then she gets a warning.
+- Otherwise, if her recent milkings span under 6 hours, their total is taken as 12 hours' milk. That
+  gets a warning, even if her milk is marked or rounds to 0 L.
+- Otherwise, her rate is the litres of all but the earliest, over the time from earliest to latest.
+- She's expected to give her rate times the time to the collection, rounded once to 0.1 L, with halves
+  going up. If that's over a million litres once it's rounded, it's refused, even if it's marked.
+- All her expected milk is marked if her latest recent milking is, even one of 0 litres.
+- What's in the tank is graded together with the expected milk, and both count in its volume.
+- A cow with over 0 L of unmarked expected milk is estimated like one with milk in the tank. Staleness
+  goes by the forecast's time.
+- A diversion takes all of a cow's expected milk. `--divert` accepts a cow with over 0 L expected or a
+  milking since the last collection. If nothing is expected of her, it diverts nothing.
+- Only a sampled cow with over 0 L of unmarked expected milk is suggested. The fewest cows are
+  preferred, and then the least expected milk. A list may take it all if the tank already has milk.
