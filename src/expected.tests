@@ -1,0 +1,68 @@
+import ./farms { now }
+
+fn milked(ago: Duration, litres: Volume, withhold: Bool = false, cow: Cow = "Anna") -> Milking {
+  Milking { cow, time: now - ago, litres, withhold }
+}
+
+fn expected_from(milkings: [Milking], ahead: Duration = 24h) -> List<Milking> {
+  expected_milkings(recent_milkings(milkings, now), now, now + ahead)
+}
+
+fn litres_from(milkings: [Milking], ahead: Duration = 24h) -> Litres {
+  expected_from(milkings, ahead).sum(milking => milking.litres)
+}
+
+test "her rate leaves out her earliest milking, whatever their order" {
+  var milkings = [milked(20h, 500), milked(12h, 10), milked(4h, 6)]
+  milkings.swap(each(0..3), each(0..3))
+  expect expected_from(milkings)
+    == [Milking { cow: "Anna", time: now + 24h, litres: 24, withhold: false }]
+}
+
+test "the 72 hours include both their ends, and nothing beyond" {
+  expect litres_from([milked(72h, 1), milked(0s, 30)]) == 10
+  expect litres_from([milked(72h + 1us, 1), milked(0s, 30), milked(-1us, 1)]) == 60
+}
+
+test "nothing is expected once her latest milking is over 24 hours old" {
+  expect litres_from([milked(24h, 8)]) == 16
+  expect expected_from([milked(24h + 1us, 8)]).is_empty()
+  expect expected_from([]).is_empty()
+}
+
+test "under 6 hours of milkings are taken as 12 hours' milk" {
+  expect litres_from([milked(6h, 4), milked(0s, 5)]) == 20
+  expect litres_from([milked(6h - 1us, 4), milked(0s, 5)]) == 18
+}
+
+test "it's rounded once, with halves going up, and 0 litres are left out" {
+  expect litres_from([milked(1h, 6.025)]) == 12.1
+  expect litres_from([milked(1h, 6.025)], ahead: 24h - 1us) == 12
+  expect litres_from([milked(1h, 0.025)]) == 0.1
+  expect expected_from([milked(1h, 0.024)]).is_empty()
+}
+
+test "her latest milking decides the mark, even one of 0 litres" {
+  expect expected_from([milked(9h, 8), milked(1h, 8, withhold: true)])[0].withhold
+  expect expected_from([milked(2h, 8), milked(1h, 0, withhold: true)])[0].withhold
+  expect not expected_from([milked(9h, 8, withhold: true), milked(1h, 8)])[0].withhold
+}
+
+test "a failed visit changes neither her rate nor her mark" {
+  milkings: List<Milking> = [milked(20h, 8), milked(8h, 9, withhold: true)]
+  expect expected_from(milkings + [milked(each(70h, 8h, 0s), 0)]) == expected_from(milkings)
+  expect expected_from([milked(30h, 8), milked(1h, 0)]).is_empty()
+}
+
+test "over a million litres for one cow is refused, marked or not" {
+  withhold = each(false, true)
+  expect litres_from([milked(1h, 500_000.024, withhold)]) == 1_000_000
+  expect expected_from([milked(1h, 500_000.025, withhold)]) fails TooMuchMilk { cow: "Anna" }
+  expect expected_from([milked(1h, 1_000_000, withhold)], ahead: 168h) fails TooMuchMilk { .. }
+}
+
+test "each cow goes by her own milkings, and they're in order of cow" {
+  expected = expected_from([milked(1h, 3, cow: "10"), milked(9h, 1, cow: "9"), milked(1h, 2)])
+  expect expected.map(milking => milking.cow) == ["9", "10", "Anna"]
+  expect expected.map(milking => milking.litres) == [2, 6, 4]
+}
