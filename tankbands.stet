@@ -7,6 +7,7 @@ import json
 import ./src/average
 import ./src/buyer
 import ./src/diversion { default_max_cows, default_search_steps }
+import ./src/expected
 import ./src/forecast as forecasting
 import ./src/formats
 import ./src/grading
@@ -56,6 +57,8 @@ pub type Portion = average.Portion
 // Why records are refused.
 pub type Repeated = forecasting.Repeated
 pub type NoEvidence = herd.NoEvidence
+pub type CollectionOutOfRange = forecasting.CollectionOutOfRange
+pub type TooMuchMilk = expected.TooMuchMilk
 
 // The answers.
 pub type Outcome = forecasting.Outcome

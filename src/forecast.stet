@@ -1,6 +1,7 @@
 // The library's way in: turns a farm's records into a forecast for its next tank.
 import ./average { Average, Portion, is_rounded }
 import ./buyer { Terms }
+import ./expected { TooMuchMilk, expected_milkings, recent_milkings }
 import ./grading { Grade, Grading, follows_terms, has_distinct_times, has_latest_results, is_grade }
 import ./herd { Freshness, Herd, NoEvidence, can_be_estimated, estimate_herd, is_estimated_from }
 import ./milk { Collection, Cow, Milking, Sample }
@@ -15,12 +16,18 @@ pub data Records { milkings: List<Milking>, samples: List<Sample>, collections: 
 // might carry the mark for withholding.
 pub type Repeated = milking(cow: Cow, time: Moment) | collection(time: Moment)
 
+// The next collection isn't after the time of the forecast, or is more than 7 days after it.
+pub data CollectionOutOfRange { now: Moment, next_collection: Moment }
+
 pub const default_max_sample_age = 24h * 42
 
 pub type Forecast {
   pub readonly now: Moment,
   pub readonly last_collection: Moment?,
-  pub readonly milkings: List<Milking>,  // Those after the last collection, up to `now`.
+  pub readonly next_collection: Moment?,  // None unless the caller is planning for it.
+  pub readonly milkings: List<Milking>,   // Those after the last collection, up to `now`.
+  // The milk that's still to come, as one milking for each cow with over 0 litres, in order of cow.
+  pub readonly expected: List<Milking>,
   pub readonly herd: Herd,
   pub readonly grading: Grading,
   pub readonly future_records: Size,  // How many were left out for being dated after `now`.
@@ -29,21 +36,26 @@ pub type Forecast {
 }
   // No milk can reach the tank without an estimate.
   claim every milking in @milkings { milking.withhold or @herd.has(milking.cow) }
+  claim every milking in @expected { milking.withhold or @herd.has(milking.cow) }
+  claim if @next_collection is none { @expected.is_empty() }
 
 // An empty tank has no grade.
 pub data Outcome { tank: Tank, grade: Grade? }
 
+// With a `next_collection`, the forecast is a plan, which adds the milk that's expected by then.
 pub fn Forecast.new(
   records: Records,
   terms: Terms,
   now: Moment,
   max_sample_age: Duration = default_max_sample_age,
-) -> Forecast fails Repeated | NoEvidence {
+  next_collection: Moment? = none,
+) -> Forecast fails Repeated | NoEvidence | CollectionOutOfRange | TooMuchMilk {
   spec uncollected = records.milkings.filter(milking => is_uncollected(milking, records, now))
   spec past_samples = records.samples.filter(sample => sample.time <= now)
   spec past_collections = records.collections.filter(collection => collection.time <= now)
 
   claim if succeeds { result.now == now and result.milkings == uncollected }
+  claim if succeeds { result.next_collection == next_collection }
 
   // Each measure is averaged by the buyer's rule for it, over its own latest results up to `now`.
   claim if succeeds { follows_terms(result.grading, terms) }
@@ -65,12 +77,22 @@ pub fn Forecast.new(
   }
 
   // Records are refused for a repeat, or for unmarked milk that nothing is known of, and only then.
-  claim succeeds
-    == (has_distinct_milkings(uncollected)
-      and has_distinct_times(past_collections)
-      and every milking in uncollected {
-        milking.withhold or can_be_estimated(milking.cow, past_samples, past_collections)
-      })
+  claim if next_collection is none {
+    succeeds
+      == (has_distinct_milkings(uncollected)
+        and has_distinct_times(past_collections)
+        and every milking in uncollected {
+          milking.withhold or can_be_estimated(milking.cow, past_samples, past_collections)
+        })
+  }
+
+  var recent = List<Milking>(), expected = List<Milking>()
+  if next_collection is some(due) {
+    if not (0s < due - now <= 24h * 7) { fail CollectionOutOfRange { now, next_collection: due } }
+    recent = recent_milkings(records.milkings, now)
+    refuse_repeats(recent, [])
+    expected = expected_milkings(recent, now, due)
+  }
 
   samples = records.samples.filter(sample => sample.time <= now)
   collections = records.collections.filter(collection => collection.time <= now)
@@ -82,13 +104,7 @@ pub fn Forecast.new(
   prove milkings == uncollected
   refuse_repeats(milkings, collections)
 
-  cows = Set.of(milkings.filter(milking => not milking.withhold).map(milking => milking.cow)).keys()
-  prove every cow in cows {
-    any milking in milkings { milking.cow == cow and not milking.withhold }
-  }
-
-  prove every milking in milkings { milking.withhold or cows.has(milking.cow) }
-
+  cows = unmarked_cows(milkings) + unmarked_cows(expected)
   age_limit = Freshness { now, max_age: max_sample_age }
   herd = estimate_herd(cows, samples, collections, age_limit)
   future_records = records.milkings.count(milking => milking.time > now)
@@ -97,7 +113,26 @@ pub fn Forecast.new(
 
   grading = Grading(terms, collections)
   warnings = find_warnings(milkings, records.milkings, samples, collections, age_limit)
-  Forecast { now, last_collection, milkings, herd, grading, future_records, warnings }
+  Forecast {
+    now,
+    last_collection,
+    next_collection,
+    milkings,
+    expected,
+    herd,
+    grading,
+    future_records,
+    warnings,
+  }
+}
+
+fn unmarked_cows(milkings: [Milking]) -> List<Cow> {
+  claim every milking in milkings { milking.withhold or result.has(milking.cow) }
+  claim every cow in result {
+    any milking in milkings { milking.cow == cow and not milking.withhold }
+  }
+
+  Set.of(milkings.filter(milking => not milking.withhold).map(milking => milking.cow)).keys()
 }
 
 spec fn is_uncollected(milking: Milking, records: Records, now: Moment) -> Bool {

@@ -115,3 +115,57 @@ test "a collection that's listed twice is refused" {
   records = Records { ..two_cows, collections: two_cows.collections + two_cows.collections }
   expect outcome_of(records) fails Repeated.collection(_)
 }
+
+fn plan_for(records: Records, ahead: Duration = 12h) -> Forecast {
+  Forecast(records, simple_terms, now, next_collection: now + ahead)
+}
+
+// Anna was milked again just now, which makes 1 L an hour. Nothing more is expected of Bertha.
+fn with_anna_milked() -> Records {
+  var records = copy two_cows
+  records.milkings.push(Milking { cow: "Anna", time: now, litres: 62, withhold: false })
+  records
+}
+
+test "only a plan has expected milk" {
+  expect Forecast(with_anna_milked(), simple_terms, now).expected.is_empty()
+  expect plan_for(with_anna_milked()).expected
+    == [Milking { cow: "Anna", time: now + 12h, litres: 12, withhold: false }]
+}
+
+test "the next collection is after the forecast, by 7 days at most" {
+  expect plan_for(two_cows, each(1us, 168h)) succeeds
+  expect plan_for(two_cows, each(-1h, 0s, 168h + 1us)) fails CollectionOutOfRange { .. }
+}
+
+test "a collected milking that's listed twice is refused in a plan, unless one is a failed visit" {
+  var records = copy two_cows
+  collected = Milking { cow: "Anna", time: hour(0), litres: 0, withhold: false }
+  records.milkings.extend([collected, collected, Milking { ..collected, litres: 9 }])
+  expect plan_for(records) succeeds
+
+  records.milkings.push(Milking { ..collected, withhold: true })
+  expect plan_for(records) fails Repeated.milking("Anna", _)
+  expect outcome_of(records) == outcome_of(two_cows)
+}
+
+test "expected milk needs an estimate, unless it's marked or comes to 0 litres" {
+  var records = copy two_cows
+  records.collections[0].time = now
+  records.milkings.push(Milking { cow: "Clara", time: now, litres: 1, withhold: false })
+  expect plan_for(records) fails NoEvidence { cow: "Clara", measure: :fat }
+  expect plan_for(records, ahead: 1m).herd.is_empty()
+
+  records.milkings[2].withhold = true
+  expect plan_for(records).herd.is_empty()
+}
+
+test "a plan's staleness goes by the forecast's time, and it leaves out later records" {
+  var records = with_anna_milked()
+  records.samples[0].time = now - 24h * 42
+  records.milkings.push(Milking { cow: "Anna", time: now + 1s, litres: 9, withhold: true })
+
+  plan = plan_for(records)
+  expect plan.herd.get("Anna")?.fat.source is :fresh_sample(_)
+  expect plan.expected == plan_for(with_anna_milked()).expected and plan.future_records == 1
+}

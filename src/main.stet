@@ -3,7 +3,8 @@ import cli
 import io
 import system
 import ./diversion { default_max_cows, default_search_steps, suggest }
-import ./forecast { Forecast, Records, Repeated, default_max_sample_age }
+import ./expected { TooMuchMilk }
+import ./forecast { CollectionOutOfRange, Forecast, Records, Repeated, default_max_sample_age }
 import ./formats
 import ./herd { NoEvidence }
 import ./milk { Cow }
@@ -68,6 +69,11 @@ fn read_forecast(options: Options) -> Forecast {
         options.samples,
         "cow {missing.cow} has no sample of {missing.measure.name}, and no tank result can stand in",
       )
+      CollectionOutOfRange(asked) => Refusal {
+        message: "--next-collection: must be after {report.timestamp(asked.now)}, by 7 days at most",
+      }
+      TooMuchMilk(excess) =>
+        refusal_in(options.milkings, "cow {excess.cow} is expected to give over a million litres")
     }
   }
 }
