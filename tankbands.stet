@@ -63,6 +63,7 @@ pub type TooMuchMilk = expected.TooMuchMilk
 // The answers.
 pub type Outcome = forecasting.Outcome
 pub type Tank = tank.Tank
+pub type Volumes = tank.Volumes
 pub type Grade = grading.Grade
 pub type Advice = diversion.Advice
 pub type Diversion = diversion.Diversion

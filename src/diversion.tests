@@ -139,3 +139,35 @@ test "a band whose search was cut short keeps a list that was found for a worse 
   advice = suggest(Forecast(records, Terms { ..simple_terms, bands }, now), search_steps: 150)
   expect lists(advice) == [(0, ["Bertha", "Clara"])] and not advice.is_complete
 }
+
+// Each cow was milked just now, and is expected to give as much again.
+fn plan_for(cows: [TestCow], is_collected: Bool = false) -> Forecast {
+  var records = farm(cows)
+  for edit milking in records.milkings { milking.time = now }
+  if is_collected { records.collections[0].time = now }
+  Forecast(records, simple_terms, now, next_collection: now + 12h)
+}
+
+test "a plan's lists allow for the milk that's already in the tank" {
+  cows = [anna, TestCow { name: "Bertha", cells: 1000 }]
+  expect lists(suggest(forecast_for(cows))) == [(0, ["Bertha"])]
+  expect lists(suggest(plan_for(cows))) == [(1, ["Bertha"])]
+  expect lists(suggest(plan_for(cows, is_collected: true))) == [(0, ["Bertha"])]
+}
+
+test "a plan's list may take all that's to come, but only if the tank has milk" {
+  var records = farm([anna, TestCow { name: "Bertha", cells: 2000 }])
+  records.milkings[1].time = hour(60)
+  records.milkings[1].litres = 1
+  plan = Forecast(records, simple_terms, now, next_collection: now + 168h)
+  expect lists(suggest(plan)) == [(0, ["Bertha"])]
+  expect plan.outcome(["Bertha"]).expected.litres == 0
+
+  hopeless = plan_for([TestCow { name: "Bertha", cells: 2000 }], is_collected: true)
+  expect suggest(hopeless) == Advice { diversions: [], is_complete: true }
+}
+
+test "a plan doesn't suggest a cow that nothing is expected of" {
+  plan = Forecast(farm(two_high_counts), simple_terms, now, next_collection: now + 12h)
+  expect suggest(plan) == Advice { diversions: [], is_complete: true }
+}

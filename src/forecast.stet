@@ -6,7 +6,7 @@ import ./grading { Grade, Grading, follows_terms, has_distinct_times, has_latest
 import ./herd { Freshness, Herd, NoEvidence, can_be_estimated, estimate_herd, is_estimated_from }
 import ./milk { Collection, Cow, Milking, Sample }
 import ./quality { Level, Measure, Quality }
-import ./tank { Tank }
+import ./tank { Tank, Volumes }
 import ./warnings { Warning, are_in_order, find_warnings, is_called_for }
 
 // The lists may be in any order, and may go back as far as you like.
@@ -39,8 +39,12 @@ pub type Forecast {
   claim every milking in @expected { milking.withhold or @herd.has(milking.cow) }
   claim if @next_collection is none { @expected.is_empty() }
 
-// An empty tank has no grade.
-pub data Outcome { tank: Tank, grade: Grade? }
+pub data Outcome {
+  tank: Tank,         // The whole tank, with any expected milk.
+  milked: Volumes,    // The part of the tank's volumes that has been milked.
+  expected: Volumes,  // The part that's still to come, which is 0 except in a plan.
+  grade: Grade?,      // An empty tank has none.
+}
 
 // With a `next_collection`, the forecast is a plan, which adds the milk that's expected by then.
 pub fn Forecast.new(
@@ -169,15 +173,34 @@ fn refuse_repeats(milkings: [Milking], collections: [Collection]) {
   }
 }
 
-// Works out the tank from its milkings, with all the milk of `diverted_cows` kept separate.
+// The milkings that a diversion applies to. In a plan, it's too late for what has been milked.
+pub fn Forecast.divertable(self) -> [Milking] {
+  if @next_collection is none { @milkings } else { @expected }
+}
+
+// The rest of the milkings, which no diversion changes.
+pub fn Forecast.settled(self) -> [Milking] {
+  if @next_collection is none { [] } else { @milkings }
+}
+
+// Works out the tank from its milkings, with the milk of `diverted_cows` kept separate. In a plan,
+// that's only their expected milk.
 pub fn Forecast.outcome(self, diverted_cows: [Cow] = []) -> Outcome {
   claim is_outcome(result, self, diverted_cows)
 
-  tank = Tank.fill(@milkings, diverted_cows)
-  if tank.litres <= 0 { return Outcome { tank, grade: none } }
+  // No plan counts on taking milk back out of the tank.
+  claim if @next_collection is not none {
+    every milking in @milkings { milking.withhold or result.tank.milkings.has(milking) }
+  }
+
+  so_far = Tank.fill(@milkings, if @next_collection is none { diverted_cows } else { [] })
+  to_come = Tank.fill(@expected, diverted_cows)
+  (milked, expected) = (so_far.volumes(), to_come.volumes())
+  tank = so_far.join(to_come)
+  if tank.litres <= 0 { return Outcome { tank, milked, expected, grade: none } }
 
   quality = Quality.from_levels(measure => mixed_level(tank.milkings, @herd, measure))
-  Outcome { grade: @grading.grade(tank.litres, quality), tank }
+  Outcome { grade: @grading.grade(tank.litres, quality), tank, milked, expected }
 }
 
 // Cells mix by volume just as fat and protein do, whatever rule the buyer then averages them by.
@@ -210,10 +233,16 @@ pub spec fn level_of(cow: Cow, herd: Herd, measure: Measure) -> Int {
 // Whether `outcome` is what comes of diverting these cows, from the milkings through to the band.
 pub spec fn is_outcome(outcome: Outcome, forecast: Forecast, diverted_cows: [Cow]) -> Bool {
   tank = outcome.tank
-  tank.milkings == forecast.milkings.filter(
-    milking => not milking.withhold and not diverted_cows.has(milking.cow)
-  )
-    and tank.litres + tank.diverted == forecast.milkings.sum(milking => milking.litres)
+  taken_out = if forecast.next_collection is none { diverted_cows } else { [] }
+  tank.milkings
+      == milkings_left(forecast.milkings, taken_out)
+        + milkings_left(forecast.expected, diverted_cows)
+    and tank.litres + tank.diverted
+      == (forecast.milkings + forecast.expected).sum(milking => milking.litres)
+    and accounts_for(outcome.milked, forecast.milkings, taken_out)
+    and accounts_for(outcome.expected, forecast.expected, diverted_cows)
+    and tank.diverted == outcome.milked.diverted + outcome.expected.diverted
+    and tank.withheld == outcome.milked.withheld + outcome.expected.withheld
     and match outcome.grade {
       some(grade) => is_mix(grade.tank.fat.units, tank.milkings, forecast.herd, :fat)
         and is_mix(grade.tank.protein.units, tank.milkings, forecast.herd, :protein)
@@ -221,4 +250,15 @@ pub spec fn is_outcome(outcome: Outcome, forecast: Forecast, diverted_cows: [Cow
         and is_grade(grade, forecast.grading, tank.litres)
       none => tank.litres == 0
     }
+}
+
+pub spec fn milkings_left(milkings: [Milking], diverted_cows: [Cow]) -> [Milking] {
+  milkings.filter(milking => not milking.withhold and not diverted_cows.has(milking.cow))
+}
+
+spec fn accounts_for(volumes: Volumes, milkings: [Milking], diverted_cows: [Cow]) -> Bool {
+  volumes.litres == milkings_left(milkings, diverted_cows).sum(milking => milking.litres)
+    and volumes.litres + volumes.diverted == milkings.sum(milking => milking.litres)
+    and volumes.withheld
+      == milkings.filter(milking => milking.withhold).sum(milking => milking.litres)
 }

@@ -169,3 +169,25 @@ test "a plan's staleness goes by the forecast's time, and it leaves out later re
   expect plan.herd.get("Anna")?.fat.source is :fresh_sample(_)
   expect plan.expected == plan_for(with_anna_milked()).expected and plan.future_records == 1
 }
+
+test "a plan grades the tank with the expected milk, and a diversion takes only that" {
+  plan = plan_for(with_anna_milked(), ahead: 38h)
+  likely = plan.outcome()
+  expect (likely.milked.litres, likely.expected.litres, likely.tank.litres) == (462, 38, 500)
+  expect likely.grade?.tank.cells == 260
+
+  diverted = plan.outcome(["Anna", "Bertha"])
+  expect diverted.milked == likely.milked
+  expect diverted.expected == Volumes { litres: 0, diverted: 38, withheld: 0 }
+  expect diverted.grade == outcome_of(with_anna_milked()).grade
+}
+
+test "marked expected milk stays out of the tank" {
+  var records = with_anna_milked()
+  records.milkings[2].withhold = true
+
+  outcome = plan_for(records).outcome()
+  expect outcome.expected == Volumes { litres: 0, diverted: 12, withheld: 12 }
+  expect outcome.tank.volumes() == Volumes { litres: 400, diverted: 74, withheld: 74 }
+  expect outcome.grade == outcome_of(two_cows).grade
+}

@@ -4,14 +4,14 @@ part proofs/search
 
 import ./average { Portion, average_is_unique, is_rounded, rounded_mean, rounding_is_unique }
 import ./buyer { Band, meets }
-import ./forecast { Forecast, Outcome, is_outcome, level_of }
+import ./forecast { Forecast, Outcome, is_outcome, level_of, milkings_left }
 import ./grading { Window, is_rolling_average }
-import ./herd { Estimate }
+import ./herd { Estimate, Herd }
 import ./milk { Cow, Litres, Milking }
 import ./quality { ByMeasure, Level, Measure }
 import ./subset { Budget, Goal, cheapest }
 
-// All that one cow gives to the tank.
+// All that one cow gives to the tank, in some list of milkings.
 data Share { cow: Cow, millilitres: Size, estimates: ByMeasure<Estimate> }
 
 // Some milk. Each amount is a level multiplied by millilitres, so that blends can be subtracted.
@@ -45,8 +45,9 @@ pub fn shortest_list(
   claim if result is some(cows) { is_fair_list(cows, forecast, max_cows) }
   claim if result is some(cows) { is_enough(cows, forecast, band) }
 
-  shares = shares_of(forecast)
-  tank = Blend.of(shares)
+  shares = shares_of(forecast.divertable(), forecast.herd)
+  settled = shares_of(forecast.settled(), forecast.herd)
+  tank = Blend.of(settled + shares)
 
   // Nobody should pour away the milk of a cow that was never sampled. A sample of any one measure
   // counts, which is an open question in NOTES.md.
@@ -56,12 +57,12 @@ pub fn shortest_list(
 
   prove candidates.all_distinct(share => share.cow)
   prove every share in candidates {
-    has_milk_in_tank(share.cow, forecast) and was_sampled(share.cow, forecast)
+    has_unmarked_milk(share.cow, forecast.divertable()) and was_sampled(share.cow, forecast)
   }
 
   volumes = candidates.map(share => share.millilitres)
   rising = volumes.sorted()
-  for count in 1..=min(max_cows, min(candidates.size, shares.size - 1)) {
+  for count in 1..=min(max_cows, min(candidates.size, settled.size + shares.size - 1)) {
     least_left = tank.millilitres - rising.last_items(count).sum()
     most_left = tank.millilitres - rising.first_items(count).sum()
 
@@ -80,10 +81,19 @@ pub fn shortest_list(
     if found is some(chosen) {
       cows = chosen.sorted().map(at => candidates[at].cow)
       spec diverted = chosen.map(at => candidates[at])
-      prove are_shares(diverted, forecast)
-      prove is_split(forecast, shares, diverted, cows)
+      prove are_shares(diverted, forecast.divertable(), forecast.herd)
+      prove is_split(forecast.divertable(), forecast.herd, shares, diverted, cows)
       prove reaches(band, forecast, tank, Blend.of(diverted))
-      proof recalculation_agrees(band, forecast, shares, diverted, cows, tank, Blend.of(diverted))
+      proof recalculation_agrees(
+        band,
+        forecast,
+        settled,
+        shares,
+        diverted,
+        cows,
+        tank,
+        Blend.of(diverted),
+      )
       return cows
     }
 
@@ -103,15 +113,16 @@ pub spec fn is_enough(cows: [Cow], forecast: Forecast, band: Band) -> Bool {
 }
 
 // Whether the list is within the limit, has no cow twice, and has only cows that were sampled and
-// have milk in the tank.
+// have unmarked milk in the tank, or in a plan, unmarked milk to come.
 pub spec fn is_fair_list(cows: [Cow], forecast: Forecast, max_cows: Int) -> Bool {
+  milkings = if forecast.next_collection is none { forecast.milkings } else { forecast.expected }
   1 <= cows.size <= max_cows and cows.all_distinct(cow => cow) and every cow in cows {
-    has_milk_in_tank(cow, forecast) and was_sampled(cow, forecast)
+    has_unmarked_milk(cow, milkings) and was_sampled(cow, forecast)
   }
 }
 
-spec fn has_milk_in_tank(cow: Cow, forecast: Forecast) -> Bool {
-  any milking in forecast.milkings {
+spec fn has_unmarked_milk(cow: Cow, milkings: [Milking]) -> Bool {
+  any milking in milkings {
     milking.cow == cow and not milking.withhold and milking.litres > 0
   }
 }
@@ -124,18 +135,18 @@ spec fn was_sampled(cow: Cow, forecast: Forecast) -> Bool {
 }
 
 // These are in order of name, so that the order of the records can't decide a tie.
-fn shares_of(forecast: Forecast) -> List<Share> {
-  claim are_shares(result, forecast) and covers_tank(result, forecast)
-  claim every share in result { has_milk_in_tank(share.cow, forecast) }
+fn shares_of(milkings: [Milking], herd: Herd) -> List<Share> {
+  claim are_shares(result, milkings, herd) and covers(result, milkings)
+  claim every share in result { has_unmarked_milk(share.cow, milkings) }
 
   var totals = Map<Cow, Size>()
-  for at, milking in forecast.milkings {
-    invariant every cow, _ in totals { has_milk_in_tank(cow, forecast) }
+  for at, milking in milkings {
+    invariant every cow, _ in totals { has_unmarked_milk(cow, milkings) }
     invariant every cow: Cow {
-      (totals.get(cow) else 0) == unmarked_milk(cow, forecast.milkings[..at])
+      (totals.get(cow) else 0) == unmarked_milk(cow, milkings[..at])
     }
 
-    invariant every done in forecast.milkings[..at] {
+    invariant every done in milkings[..at] {
       done.withhold or done.litres == 0 or totals.has(done.cow)
     }
 
@@ -145,7 +156,7 @@ fn shares_of(forecast: Forecast) -> List<Share> {
   }
 
   shares = totals.map((cow, millilitres) => {
-    estimates = forecast.herd.get(cow) else panic("a cow with unmarked milk has been estimated")
+    estimates = herd.get(cow) else panic("a cow with unmarked milk has been estimated")
     Share { cow, millilitres, estimates }
   })
 

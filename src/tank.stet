@@ -35,3 +35,24 @@ pub fn Tank.fill(milkings: [Milking], diverted_cows: [Cow]) -> Tank {
 
   Tank { milkings: kept, litres, diverted, withheld }
 }
+
+// Adds the milk of `later` to this tank's.
+pub fn Tank.join(take self, later: Tank) -> Tank {
+  claim result.milkings == (old self).milkings + later.milkings
+
+  var milkings = take @milkings
+  milkings.extend(later.milkings)
+  Tank {
+    milkings,
+    litres: @litres + later.litres,
+    diverted: @diverted + later.diverted,
+    withheld: @withheld + later.withheld,
+  }
+}
+
+// Where some milk goes. The fields mean what a tank's do.
+pub data Volumes { litres: Litres, diverted: Litres, withheld: Litres }
+
+pub fn Tank.volumes(self) -> Volumes {
+  Volumes { litres: @litres, diverted: @diverted, withheld: @withheld }
+}

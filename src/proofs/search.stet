@@ -14,10 +14,10 @@ spec fn amount_in(shares: [Share], measure: Measure) -> Int {
 }
 
 // Whether each share has a different cow, with all her unmarked milk and her own estimates.
-spec fn are_shares(shares: [Share], forecast: Forecast) -> Bool {
+spec fn are_shares(shares: [Share], milkings: [Milking], herd: Herd) -> Bool {
   shares.all_distinct(share => share.cow) and every share in shares {
-    share.millilitres == unmarked_milk(share.cow, forecast.milkings)
-      and forecast.herd.get(share.cow) == share.estimates
+    share.millilitres == unmarked_milk(share.cow, milkings)
+      and herd.get(share.cow) == share.estimates
   }
 }
 
@@ -25,8 +25,8 @@ spec fn unmarked_milk(cow: Cow, milkings: [Milking]) -> Int {
   milkings.sum(milking => milking.litres.units * Int(milking.cow == cow and not milking.withhold))
 }
 
-spec fn covers_tank(shares: [Share], forecast: Forecast) -> Bool {
-  every milking in forecast.milkings {
+spec fn covers(shares: [Share], milkings: [Milking]) -> Bool {
+  every milking in milkings {
     milking.withhold or milking.litres == 0 or any share in shares { share.cow == milking.cow }
   }
 }
@@ -59,18 +59,20 @@ spec fn is_allowed(
   }
 }
 
-// Whether `diverted` is the shares of `cows`, and `shares` is those of the whole tank.
-spec fn is_split(forecast: Forecast, shares: [Share], diverted: [Share], cows: [Cow]) -> Bool {
-  are_shares(shares, forecast)
-    and covers_tank(shares, forecast)
-    and are_shares(diverted, forecast)
+// Whether `diverted` is the shares of `cows`, and `shares` is those of all the milkings.
+spec fn is_split(
+  milkings: [Milking],
+  herd: Herd,
+  shares: [Share],
+  diverted: [Share],
+  cows: [Cow],
+) -> Bool {
+  are_shares(shares, milkings, herd)
+    and covers(shares, milkings)
+    and are_shares(diverted, milkings, herd)
     and every cow: Cow {
       cows.has(cow) == any share in diverted { share.cow == cow }
     }
-}
-
-spec fn milkings_left(forecast: Forecast, cows: [Cow]) -> [Milking] {
-  forecast.milkings.filter(milking => not milking.withhold and not cows.has(milking.cow))
 }
 
 // How much of this milking these shares account for.
@@ -116,40 +118,40 @@ proof fn one_more_cow(shares: [Share], milkings: [Milking], weight: fn(Cow) -> I
 
 // What's left after taking some cows' totals away is what the other milkings add up to.
 proof fn rest_adds_up(
-  forecast: Forecast,
+  milkings: [Milking],
+  herd: Herd,
   shares: [Share],
   diverted: [Share],
   cows: [Cow],
   weight: fn(Cow) -> Int,
 ) {
-  require is_split(forecast, shares, diverted, cows)
+  require is_split(milkings, herd, shares, diverted, cows)
   claim shares.sum(share => share.millilitres * weight(share.cow))
       - diverted.sum(share => share.millilitres * weight(share.cow))
-    == milkings_left(forecast, cows).sum(milking => milking.litres.units * weight(milking.cow))
+    == milkings_left(milkings, cows).sum(milking => milking.litres.units * weight(milking.cow))
 
-  totals_add_up(shares, forecast.milkings, weight)
-  totals_add_up(diverted, forecast.milkings, weight)
-  prove every milking in forecast.milkings {
+  totals_add_up(shares, milkings, weight)
+  totals_add_up(diverted, milkings, weight)
+  prove every milking in milkings {
     part_in(shares, milking) - part_in(diverted, milking)
       == if milking.withhold or cows.has(milking.cow) { 0 } else { milking.litres.units }
   }
 }
 
 proof fn amounts_add_up(
-  forecast: Forecast,
+  milkings: [Milking],
+  herd: Herd,
   shares: [Share],
   diverted: [Share],
   cows: [Cow],
   measure: Measure,
 ) {
-  require is_split(forecast, shares, diverted, cows)
-
-  spec herd = forecast.herd
+  require is_split(milkings, herd, shares, diverted, cows)
   claim amount_in(shares, measure) - amount_in(diverted, measure)
-    == milkings_left(forecast, cows)
+    == milkings_left(milkings, cows)
       .sum(milking => milking.litres.units * level_of(milking.cow, herd, measure))
 
-  rest_adds_up(forecast, shares, diverted, cows, cow => level_of(cow, herd, measure))
+  rest_adds_up(milkings, herd, shares, diverted, cows, cow => level_of(cow, herd, measure))
   prove amount_in(shares, measure)
     == shares.sum(share => share.millilitres * level_of(share.cow, herd, measure))
   prove amount_in(diverted, measure)
@@ -181,18 +183,27 @@ proof fn one_rounding_decides(
 proof fn recalculation_agrees(
   band: Band,
   forecast: Forecast,
+  settled: [Share],
   shares: [Share],
   diverted: [Share],
   cows: [Cow],
   tank: Blend,
   out: Blend,
 ) {
-  require is_split(forecast, shares, diverted, cows)
-  require is_blend(tank, shares), is_blend(out, diverted), rest_meets(band, forecast, tank, out)
+  require is_split(forecast.settled(), forecast.herd, settled, [], [])
+  require is_split(forecast.divertable(), forecast.herd, shares, diverted, cows)
+  require is_blend(tank, settled + shares),
+    is_blend(out, diverted),
+    rest_meets(band, forecast, tank, out)
   claim is_enough(cows, forecast, band)
 
-  rest_adds_up(forecast, shares, diverted, cows, _ => 1)
-  amounts_add_up(forecast, shares, diverted, cows, :fat)
-  amounts_add_up(forecast, shares, diverted, cows, :protein)
-  amounts_add_up(forecast, shares, diverted, cows, :cells)
+  spec herd = forecast.herd
+  rest_adds_up(forecast.settled(), herd, settled, [], [], _ => 1)
+  amounts_add_up(forecast.settled(), herd, settled, [], [], :fat)
+  amounts_add_up(forecast.settled(), herd, settled, [], [], :protein)
+  amounts_add_up(forecast.settled(), herd, settled, [], [], :cells)
+  rest_adds_up(forecast.divertable(), herd, shares, diverted, cows, _ => 1)
+  amounts_add_up(forecast.divertable(), herd, shares, diverted, cows, :fat)
+  amounts_add_up(forecast.divertable(), herd, shares, diverted, cows, :protein)
+  amounts_add_up(forecast.divertable(), herd, shares, diverted, cows, :cells)
 }
