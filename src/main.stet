@@ -17,6 +17,7 @@ data Options {
   collections: cli.File,  // CSV with time, litres, fat, protein and cells
   terms: cli.File,  // JSON with the buyer's averaging rules and bands
   at: Moment?,  // the time of the forecast, if it isn't now
+  next_collection: Moment?,  // plan for this collection, and divert only the milk that's to come
   stale_days: Days?,  // a sample is stale after this many days, in place of 42
   max_cows: Size = default_max_cows,  // the longest list of cows to suggest
   search_steps: Size = default_search_steps,  // how long to search for each band's list
@@ -26,7 +27,10 @@ data Options {
 type Days = Int where it >= 0
 
 Options is cli.Cli {
-  at as "--at TIME", stale_days as "--stale-days DAYS", divert as "--divert COW"
+  at as "--at TIME",
+  next_collection as "--next-collection TIME",
+  stale_days as "--stale-days DAYS",
+  divert as "--divert COW"
 }
 
 // Input that can't be used, with the message for the user.
@@ -59,7 +63,7 @@ fn read_forecast(options: Options) -> Forecast {
   records = read_records(options)
   max_age = options.stale_days.map(days => 24h * days) else default_max_sample_age
 
-  Forecast(records, terms, options.at else Clock.now(), max_age) catch e {
+  Forecast(records, terms, options.at else Clock.now(), max_age, options.next_collection) catch e {
     fail match e {
       Repeated(:milking(cow, at)) =>
         refusal_in(options.milkings, "cow {cow} has two milkings at {report.timestamp(at)}")
@@ -82,7 +86,9 @@ fn run(options: Options) -> Text {
   forecast = read_forecast(options)
   for cow in options.divert {
     // A misspelled name would otherwise look like a diversion that doesn't help.
-    if not forecast.milkings.any(milking => milking.cow == cow) {
+    is_known = forecast.milkings.any(milking => milking.cow == cow)
+      or forecast.expected.any(milking => milking.cow == cow)
+    if not is_known {
       fail Refusal { message: "--divert: cow {cow} has no milking since the last collection" }
     }
   }

@@ -9,7 +9,7 @@ import ./grading { Grade, Window }
 import ./herd { Estimate, Source }
 import ./milk { Cow, Litres, cow_order }
 import ./quality { Hundredths, Level, Measure }
-import ./tank { Tank }
+import ./tank { Volumes }
 import ./warnings { Warning }
 
 pub fn describe_outcome(forecast: Forecast, outcome: Outcome) -> Text {
@@ -19,8 +19,15 @@ pub fn describe_outcome(forecast: Forecast, outcome: Outcome) -> Text {
     "the first milking"
   }
 
-  text =
-    "Next tank: from {start} to {timestamp(forecast.now)}\n{describe_volumes(outcome.tank)}\n\n"
+  now = timestamp(forecast.now)
+  milked = describe_volumes("Milked", outcome.milked)
+  text = if forecast.next_collection is some(due) {
+    expected = describe_volumes("Expected", outcome.expected)
+    "Next tank: from {start} to {timestamp(due)}, expected after {now}\n{milked}\n{expected}\n\n"
+  } else {
+    "Next tank: from {start} to {now}\n{milked}\n\n"
+  }
+
   grade = outcome.grade else return text + "There's no milk in the tank, so it has no band.\n"
 
   bands = forecast.grading.bands
@@ -29,9 +36,9 @@ pub fn describe_outcome(forecast: Forecast, outcome: Outcome) -> Text {
   "{text}{measures_table(forecast, grade)}\nLikely band: {name}\n{misses.join("")}"
 }
 
-fn describe_volumes(tank: Tank) -> Text {
-  "Milked {litres(tank.litres + tank.diverted)}: {litres(tank.litres)} in the tank and "
-    + "{litres(tank.diverted)} diverted, of which {litres(tank.withheld)} is marked for withholding"
+fn describe_volumes(label: Str, milk: Volumes) -> Text {
+  "{label} {litres(milk.litres + milk.diverted)}: {litres(milk.litres)} in the tank and "
+    + "{litres(milk.diverted)} diverted, of which {litres(milk.withheld)} is marked for withholding"
 }
 
 fn measures_table(forecast: Forecast, grade: Grade) -> Text {
@@ -97,21 +104,23 @@ fn describe_diversion(forecast: Forecast, likely: Outcome, diversion: Diversion)
   grade = diversion.outcome.grade else panic("a diversion leaves milk in the tank")
   name = band_name(forecast.grading.bands[diversion.band])
   cows = diversion.cows.size.with_noun("cow", "cows")
+  when = if forecast.next_collection is none { "" } else { " from now on" }
 
   header: List<Text> = ["Cow", "Milk", "Fat", "Protein", "Cells"]
-  rows =
-    diversion.cows.sorted_by(cow => cow_order(cow)).map(cow => cow_row(forecast, likely.tank, cow))
+  rows = diversion.cows.sorted_by(cow => cow_order(cow)).map(cow => cow_row(forecast, cow))
   averages =
     Measure.all.map(measure => "{measure.name} {number(measure, grade.rolling.level(measure))}")
 
-  "\nTo reach {name}, divert {cows} ({litres(likely.tank.litres - tank.litres)}):\n"
+  "\nTo reach {name}, divert {cows}{when} ({litres(likely.tank.litres - tank.litres)}):\n"
     + unicode.format_table([header] + rows, [:left, :right, :right, :right, :right])
     + "That leaves {litres(tank.litres)} in the tank, with rolling {averages.join(", ")}.\n"
 }
 
-fn cow_row(forecast: Forecast, tank: Tank, cow: Cow) -> List<Text> {
+fn cow_row(forecast: Forecast, cow: Cow) -> List<Text> {
   estimates = forecast.herd.get(cow) else panic("a suggested cow has been estimated")
-  milk = tank.milkings.filter(milking => milking.cow == cow).sum(milking => milking.litres)
+  milk = forecast.divertable()
+    .filter(milking => milking.cow == cow and not milking.withhold)
+    .sum(milking => milking.litres)
   start: List<Text> = [cow, litres(milk)]
   start + Measure.all.map(measure => marked_number(measure, estimates.get(measure)))
 }
