@@ -29,10 +29,10 @@ pub fn expected_milkings(recent: [Milking], now: Moment, collection: Moment) -> 
 }
 
 // How well a cow's recent milkings show her rate.
-type Basis = stopped | guessed | measured
+pub type Basis = stopped | guessed | measured
 
 // Here and below, `own` is one cow's recent milkings, of which she has at least one.
-fn basis_of(own: [Milking], now: Moment) -> Basis {
+pub fn basis_of(own: [Milking], now: Moment) -> Basis {
   if now - latest(own).time > 24h { return :stopped }
   if latest(own).time - earliest(own).time < 6h { :guessed } else { :measured }
 }
@@ -66,4 +66,25 @@ fn earliest(own: [Milking]) -> read Milking {
 
 fn latest(own: [Milking]) -> read Milking {
   own.max_by(milking => milking.time) else panic("she has a recent milking")
+}
+
+pub spec fn is_recent(milking: Milking, now: Moment) -> Bool {
+  is_failed_visit = milking.litres == 0 and not milking.withhold
+  milking.time <= now and now - milking.time <= 72h and not is_failed_visit
+}
+
+// Whether she has recent milkings, but none in the last 24 hours.
+pub spec fn has_stopped(own: [Milking], now: Moment) -> Bool {
+  own.size > 0 and every milking in own { now - milking.time > 24h }
+}
+
+// Whether she's still being milked, but all her recent milkings are under 6 hours apart.
+pub spec fn is_guessed(own: [Milking], now: Moment) -> Bool {
+  (any milking in own { now - milking.time <= 24h }) and every one in own {
+    every other in own { one.time - other.time < 6h }
+  }
+}
+
+pub spec fn milkings_of(cow: Cow, milkings: [Milking]) -> [Milking] {
+  milkings.filter(milking => milking.cow == cow)
 }

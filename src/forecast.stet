@@ -1,7 +1,7 @@
 // The library's way in: turns a farm's records into a forecast for its next tank.
 import ./average { Average, Portion, is_rounded }
 import ./buyer { Terms }
-import ./expected { TooMuchMilk, expected_milkings, recent_milkings }
+import ./expected { TooMuchMilk, expected_milkings, is_recent, recent_milkings }
 import ./grading { Grade, Grading, follows_terms, has_distinct_times, has_latest_results, is_grade }
 import ./herd { Freshness, Herd, NoEvidence, can_be_estimated, estimate_herd, is_estimated_from }
 import ./milk { Collection, Cow, Milking, Sample }
@@ -55,6 +55,8 @@ pub fn Forecast.new(
   next_collection: Moment? = none,
 ) -> Forecast fails Repeated | NoEvidence | CollectionOutOfRange | TooMuchMilk {
   spec uncollected = records.milkings.filter(milking => is_uncollected(milking, records, now))
+  spec lately =
+    records.milkings.filter(milking => next_collection is not none and is_recent(milking, now))
   spec past_samples = records.samples.filter(sample => sample.time <= now)
   spec past_collections = records.collections.filter(collection => collection.time <= now)
 
@@ -75,7 +77,7 @@ pub fn Forecast.new(
   claim if succeeds {
     are_in_order(result.warnings) and every warning: Warning {
       result.warnings.has(warning) == is_called_for(
-        warning, uncollected, records.milkings, past_samples, past_collections, freshness,
+        warning, uncollected, lately, records.milkings, past_samples, past_collections, freshness,
       )
     }
   }
@@ -116,7 +118,7 @@ pub fn Forecast.new(
     + (records.collections.size - collections.size)
 
   grading = Grading(terms, collections)
-  warnings = find_warnings(milkings, records.milkings, samples, collections, age_limit)
+  warnings = find_warnings(milkings, recent, records.milkings, samples, collections, age_limit)
   Forecast {
     now,
     last_collection,

@@ -560,3 +560,52 @@ test "a cow that would give over a million litres stops the plan" with scenarios
     expect plan() == refused("m.csv: cow Jet is expected to give over a million litres")
   })
 }
+
+const guessed_jet = "Jet has under 6 hours of milkings, so her expected milk is a guess."
+const stopped_kee = "Kee has no milking in the last 24 hours, so no more is expected."
+
+fn add_jet_and_kee() {
+  add_row("m.csv", "Jet,2027-01-06T05:00:00+01:00,6.025,no")
+  add_row("m.csv", "Kee,2027-01-06T04:59:59+01:00,8,no")
+}
+
+test "a plan warns of a guess, and of a cow that it expects no more of" with scenarios {
+  with_demo(() => {
+    unplanned = tankbands()
+    add_jet_and_kee()
+    expect_unmarked_milk("Jet", "12.1")
+    expect_lines(plan(), ["Expected 283.2 L:", "Jet  fat, protein, cells  no sample"])
+    expect not plan().stdout.contains("Kee  fat")
+    expect_warnings(plan(), [guessed_jet, stopped_kee])
+    expect plan("--divert Kee")
+      == refused("--divert: cow Kee has no milking since the last collection")
+    expect tankbands() == unplanned
+  })
+}
+
+test "6 hours of milkings are enough for a rate" with scenarios {
+  with_demo(() => {
+    add_jet_and_kee()
+    add_row("m.csv", "Jet,2027-01-05T23:00:00+01:00,4,no")
+    expect_unmarked_milk("Jet", "24.1")
+    expect_warnings(plan(), [stopped_kee])
+
+    edit_file("m.csv", "2027-01-05T23:00:00", "2027-01-05T23:00:01")
+    expect_unmarked_milk("Jet", "20.1")
+    expect_warnings(plan(), [guessed_jet, stopped_kee])
+  })
+}
+
+test "a plan's warnings come after the others, together in order of cow" with scenarios {
+  with_demo(() => {
+    add_jet_and_kee()
+    add_row("m.csv", "Aaltje,2027-01-07T04:00:00+01:00,0,yes")
+    edit_file("s.csv", "Bertha", "bertha")
+    expect_warnings(plan("--divert Jet"), [
+      unknown_bertha,
+      guessed_jet,
+      stopped_kee,
+      guessed_jet.replace("Jet", "Aaltje"),
+    ])
+  })
+}

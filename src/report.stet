@@ -182,6 +182,8 @@ fn describe_warning(warning: Warning) -> Text {
       "No {measure.name} result for the last {span}. If the lab is late, the band may change."
     }
     :unknown_cow(cow) => "{cow} has a sample but no milking."
+    :stopped_milking(cow) => "{cow} has no milking in the last 24 hours, so no more is expected."
+    :guessed_milk(cow) => "{cow} has under 6 hours of milkings, so her expected milk is a guess."
   }
 }
 

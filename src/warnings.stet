@@ -1,5 +1,6 @@
 // Finds signs that the records may be misleading the forecast. The records can't say what really
 // happened, so nothing here corrects them or refuses them.
+import ./expected { basis_of, has_stopped, is_guessed, milkings_of }
 import ./herd { Freshness }
 import ./milk { Collection, Cow, Milking, Sample, cow_order }
 import ./quality { Measure }
@@ -8,13 +9,17 @@ pub type Warning =
   | missed_mark(Milking)                              // An unmarked milking between marked ones.
   | late_result(measure: Measure, collections: Size)  // Those since the measure's latest result.
   | unknown_cow(Cow)                                  // A name with a fresh sample, but no milking.
+  | stopped_milking(Cow)                              // In a plan, her latest is over 24 hours old.
+  | guessed_milk(Cow)                                 // In a plan, she has under 6 hours to go by.
 
 // A mark from longer before a milking is taken to belong to another treatment.
 const longest_gap_in_treatment = 48h
 
 // `uncollected` is those of `milkings` that came after the last collection, up to the forecast.
+// `recent` is those that a plan's expected milk goes by, and is empty without a plan.
 pub fn find_warnings(
   uncollected: [Milking],
+  recent: [Milking],
   milkings: [Milking],
   past_samples: [Sample],
   past_collections: [Collection],
@@ -23,13 +28,15 @@ pub fn find_warnings(
   proved require uncollected.all_distinct(milking => (milking.cow, milking.time))
   claim are_in_order(result)
   claim every warning: Warning {
-    result.has(warning)
-      == is_called_for(warning, uncollected, milkings, past_samples, past_collections, freshness)
+    result.has(warning) == is_called_for(
+      warning, uncollected, recent, milkings, past_samples, past_collections, freshness,
+    )
   }
 
   missed_marks(uncollected, milkings, freshness.now)
     + late_results(past_collections)
     + unknown_cows(milkings, past_samples, freshness)
+    + doubtful_rates(recent, freshness.now)
 }
 
 fn missed_marks(uncollected: [Milking], milkings: [Milking], now: Moment) -> List<Warning> {
@@ -161,10 +168,32 @@ fn unknown_cows(milkings: [Milking], samples: [Sample], freshness: Freshness) ->
   cows.map(cow => Warning.unknown_cow(cow))
 }
 
+fn doubtful_rates(recent: [Milking], now: Moment) -> List<Warning> {
+  claim are_in_order(result)
+  claim every warning: Warning {
+    result.has(warning) == match warning {
+      :stopped_milking(cow) => has_stopped(milkings_of(cow, recent), now)
+      :guessed_milk(cow) => is_guessed(milkings_of(cow, recent), now)
+      else => false
+    }
+  }
+
+  by_cow = recent.group_by(milking => milking.cow)
+  by_cow.keys().sorted_by(cow => cow_order(cow)).filter_map(cow => {
+    own = by_cow.get(cow) else panic("she's one of the keys")
+    match basis_of(own, now) {
+      :stopped => Warning.stopped_milking(cow)
+      :guessed => Warning.guessed_milk(cow)
+      :measured => none
+    }
+  })
+}
+
 // Whether the records call for this warning.
 pub spec fn is_called_for(
   warning: Warning,
   uncollected: [Milking],
+  recent: [Milking],
   milkings: [Milking],
   past_samples: [Sample],
   past_collections: [Collection],
@@ -176,6 +205,8 @@ pub spec fn is_called_for(
     :late_result(measure, count) =>
       count > 0 and count == trailing_blanks(measure, past_collections)
     :unknown_cow(cow) => is_unknown(cow, milkings, past_samples, freshness)
+    :stopped_milking(cow) => has_stopped(milkings_of(cow, recent), freshness.now)
+    :guessed_milk(cow) => is_guessed(milkings_of(cow, recent), freshness.now)
   }
 }
 
@@ -193,7 +224,18 @@ spec fn comes_before(first: Warning, second: Warning) -> Bool {
     (:late_result(a, _), :late_result(b, _)) =>
       (a, b) is (:fat, :protein) | (:fat, :cells) | (:protein, :cells)
     (:unknown_cow(a), :unknown_cow(b)) => is_listed_before(a, b)
-    else => first is :missed_mark(_) or second is :unknown_cow(_)
+    (:stopped_milking(a) | :guessed_milk(a), :stopped_milking(b) | :guessed_milk(b)) =>
+      is_listed_before(a, b)
+    else => place_of(first) < place_of(second)
+  }
+}
+
+spec fn place_of(warning: Warning) -> Int {
+  match warning {
+    :missed_mark(_) => 1
+    :late_result(_, _) => 2
+    :unknown_cow(_) => 3
+    :stopped_milking(_) | :guessed_milk(_) => 4
   }
 }
 

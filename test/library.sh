@@ -23,6 +23,8 @@ fn describe(warning: Warning) -> Text {
     :missed_mark(milking) => "unmarked: {milking.cow} {milking.litres}"
     :late_result(measure, count) => "late: {measure.name} {count}"
     :unknown_cow(cow) => "unknown: {cow}"
+    :stopped_milking(cow) => "stopped: {cow}"
+    :guessed_milk(cow) => "guessed: {cow}"
   }
 }
 
