@@ -53,10 +53,26 @@ fn extreme_records(edit rng: Rng) -> Records {
   records
 }
 
+// Some cows were milked just now, and are expected to give up to a million litres in 12 hours.
+// What's in the tank is their milk of up to three days, or else nothing.
+fn add_fresh_milkings(edit rng: Rng, edit records: Records) {
+  for cow in names {
+    if rng.below(5) == 0 { continue }
+    litres = pick(edit rng, volumes)
+    records.milkings.push(Milking { cow, time: now, litres, withhold: rng.below(8) == 0 })
+  }
+
+  if rng.below(2) == 0 {
+    records.collections.push(Collection { time: now, litres: 12, readings: Readings {} })
+  }
+}
+
 // Returns whether there was a list to find.
-fn check_search(seed: u64) -> Bool {
+fn check_search(seed: u64, next_collection: Moment? = none) -> Bool {
   var rng = random.new(seed)
-  records = extreme_records(edit rng)
+  var records = extreme_records(edit rng)
+  if next_collection is not none { add_fresh_milkings(edit rng, edit records) }
+
   averaging = ByMeasure {
     fat: extreme_rule(edit rng),
     protein: extreme_rule(edit rng),
@@ -66,7 +82,9 @@ fn check_search(seed: u64) -> Bool {
   // The limits are just what one random list gives, so a slip of one rounding step would lose it.
   terms = Terms { averaging, bands: [Band { name: "Any" }] }
   lucky = names.filter(_ => rng.below(2) == 0)
-  limits = Forecast(records, terms, now).outcome(lucky).grade?.rolling else return false
+  limits = Forecast(records, terms, now, next_collection: next_collection)
+      .outcome(lucky).grade?.rolling
+    else return false
   band = Band {
     name: "Tight",
     min_fat: if rng.below(3) > 0 { limits.fat } else { none },
@@ -74,7 +92,8 @@ fn check_search(seed: u64) -> Bool {
     max_cells: if rng.below(3) > 0 { limits.cells } else { none },
   }
 
-  forecast = Forecast(records, Terms { averaging, bands: [band] }, now)
+  forecast =
+    Forecast(records, Terms { averaging, bands: [band] }, now, next_collection: next_collection)
   costs = List.filled_by(1 << names.size, bits => bits).filter_map(bits => {
     cows = List.filled_by(names.size, at => at).filter(at => ((bits >> at) & 1) == 1)
     outcome = forecast.outcome(cows.map(at => names[at]))
@@ -102,4 +121,13 @@ test "a generated extreme farm gets the cheapest list" (seed: u64) { _ = check_s
 
 test "so do 1,000 fixed ones, hundreds of which need a list" {
   expect List.filled_by(1000, seed => check_search(u64(seed))).count(is_needed => is_needed) > 300
+}
+
+test "a generated extreme plan gets the cheapest list" (seed: u64) {
+  _ = check_search(seed, now + 12h)
+}
+
+test "so do 1,000 fixed plans, hundreds of which need a list" {
+  needed = List.filled_by(1000, seed => check_search(u64(seed), now + 12h))
+  expect needed.count(is_needed => is_needed) > 200
 }

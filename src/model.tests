@@ -105,17 +105,47 @@ fn model_average(average: Average, values: [(Int, Int)]) -> Int {
   mean.round().to_int() else panic("an average is finite")
 }
 
+// Her milkings that a plan goes by, oldest first.
+fn model_history(records: Records, cow: Cow) -> List<Milking> {
+  records.milkings
+    .filter(milking => milking.cow == cow and now - 72h <= milking.time <= now)
+    .filter(milking => not (milking.litres == 0 and not milking.withhold))
+    .sorted_by(milking => milking.time)
+}
+
+fn model_expected(records: Records, due: Moment?) -> List<Milking> {
+  time = due else return []
+  names.filter_map(cow => {
+    history = model_history(records, cow)
+    last = try history.last()
+    if last.time < now - 24h { return none }
+
+    span = last.time - history[0].time
+    (counted, period) = if span < 6h { (history[..], 12h) } else { (history[1..], span) }
+    millilitres = counted.sum(milking => milking.litres.units)
+    tenths = millilitres.mul_div((time - now).seconds(), 100 * period.seconds(), :half_up)
+      else panic("the model's farms are small")
+    if tenths == 0 { return none }
+    Milking { cow, time, litres: Litres.units(100 * tenths), withhold: last.withhold }
+  })
+}
+
 // The band is 3 if none is met, and `rolling` is empty if the tank is.
 data ModelTank { kept: Int, diverted: Int, rolling: List<Int>, band: Int }
 
-fn model_tank(records: Records, rules: [Rule], cows: [Cow]) -> ModelTank {
+fn model_tank(records: Records, rules: [Rule], due: Moment?, cows: [Cow]) -> ModelTank {
   milked = records.milkings.filter(milking => {
     milking.time <= now and records.collections.all(collection => collection.time < milking.time)
   })
 
-  in_tank = milked.filter(milking => not (milking.withhold or cows.has(milking.cow)))
+  all = milked + model_expected(records, due)
+  in_tank = all.filter(milking => {
+    is_too_late = due is not none and milking.time <= now
+    not milking.withhold and (is_too_late or not cows.has(milking.cow))
+  })
+
   kept = in_tank.sum(milking => milking.litres.units)
-  diverted = milked.sum(milking => milking.litres.units) - kept
+  diverted = all.sum(milking => milking.litres.units) - kept
   if kept == 0 { return ModelTank { kept, diverted, rolling: [], band: 3 } }
 
   rolling = List.filled_by(3, measure => {
@@ -177,16 +207,56 @@ fn model_warnings(records: Records, stale_days: Int = 42) -> List<Warning> {
   expected
 }
 
+fn model_plan_warnings(records: Records) -> List<Warning> {
+  names.filter_map(cow => {
+    history = model_history(records, cow)
+    last = try history.last()
+    if last.time < now - 24h { return Warning.stopped_milking(cow) }
+    if last.time < history[0].time + 6h { Warning.guessed_milk(cow) } else { none }
+  })
+}
+
+// Milkings that are on each of a plan's limits, or just to either side. The tank may be empty.
+fn planning_records(edit rng: Rng) -> Records {
+  var records = random_records(edit rng)
+  if rng.below(2) == 0 {
+    time = hour([48, 66, 72][rng.below(3)])
+    records.collections.push(Collection {
+      time,
+      litres: 90,
+      readings: random_readings(edit rng, 5),
+    })
+  }
+
+  records.milkings.clear()
+  for cow in names {
+    for number in [0, 42, 48, 66, 72] {
+      if rng.below(2) == 0 { continue }
+      time = time_near(edit rng, number)
+      litres = Litres.units(rng.below(5) * 4025)
+      records.milkings.push(Milking { cow, time, litres, withhold: rng.below(8) == 0 })
+    }
+  }
+
+  rng.shuffle(edit records.milkings)
+  records
+}
+
 // Returns how many diversions were suggested.
-fn compare_with_model(seed: u64) -> Size {
+fn compare_with_model(seed: u64, is_plan: Bool = false) -> Size {
   var rng = random.new(seed)
-  records = random_records(edit rng)
+  records = if is_plan { planning_records(edit rng) } else { random_records(edit rng) }
+  due: Moment? = if is_plan { now + [2m, 5h, 24h, 168h][rng.below(4)] } else { none }
   rules = [random_rule(edit rng), random_rule(edit rng), random_rule(edit rng)]
   averaging = ByMeasure { fat: rules[0], protein: rules[1], cells: rules[2] }
-  forecast = Forecast(records, Terms { averaging, bands: copy bands[..] }, now)
-  likely = model_tank(records, rules, [])
+  forecast =
+    Forecast(records, Terms { averaging, bands: copy bands[..] }, now, next_collection: due)
+  expect forecast.expected == model_expected(records, due)
+
+  likely = model_tank(records, rules, due, [])
   expect real_tank(forecast, []) == likely
-  expect forecast.warnings == model_warnings(records)
+  expect forecast.warnings
+    == model_warnings(records) + if is_plan { model_plan_warnings(records) } else { [] }
 
   // Try every list of sampled cows, and keep the lowest cost of getting into each band.
   max_cows = rng.below(6)
@@ -199,7 +269,7 @@ fn compare_with_model(seed: u64) -> Size {
       .filter(at => ((bits >> at) & 1) == 1)
       .map(at => sampled[at])
     if cows.size > max_cows { continue }
-    tank = model_tank(records, rules, cows)
+    tank = model_tank(records, rules, due, cows)
     costs.get_or_insert(tank.band, []).push((cows.size, tank.diverted))
   }
 
@@ -208,7 +278,7 @@ fn compare_with_model(seed: u64) -> Size {
 
   var suggested = List<(Int, (Int, Int))>()
   for diversion in advice.diversions {
-    tank = model_tank(records, rules, diversion.cows)
+    tank = model_tank(records, rules, due, diversion.cows)
     expect tank == real_tank(forecast, diversion.cows)
     expect tank.band == diversion.band < likely.band
     expect diversion.cows.all(cow => sampled.has(cow))
@@ -233,6 +303,16 @@ test "so do 5,000 fixed farms, hundreds of which need a diversion" {
   var diversions = 0
   for seed in 0..5000 { diversions += compare_with_model(u64(seed)) }
   expect diversions > 500
+}
+
+test "a generated plan is the model's, and has the cheapest lists" (seed: u64) {
+  _ = compare_with_model(seed, is_plan: true)
+}
+
+test "so it is for 4,000 fixed plans, hundreds of which need a diversion" {
+  var diversions = 0
+  for seed in 0..4000 { diversions += compare_with_model(u64(seed), is_plan: true) }
+  expect diversions > 300
 }
 
 // Shorter names come first, so these aren't in the order of a dictionary.
