@@ -1,5 +1,5 @@
 // Works out the milk that each cow will give before the next collection, from her recent milkings.
-import ./milk { Cow, Litres, Milking, Volume, cow_order }
+import ./milk { Cow, Litres, Milking, Volume, cow_order, has_distinct_milkings }
 
 // The cow would be expected to give over a million litres.
 pub data TooMuchMilk { cow: Cow }
@@ -7,6 +7,8 @@ pub data TooMuchMilk { cow: Cow }
 // The milkings that expected milk goes by. An unmarked one of 0 litres is a failed visit, which
 // says nothing of her rate, or of whether she's still being treated.
 pub fn recent_milkings(milkings: [Milking], now: Moment) -> List<Milking> {
+  claim result == milkings.filter(milking => is_recent(milking, now))
+
   milkings.filter(milking => {
     0s <= now - milking.time <= 72h and (milking.withhold or milking.litres > 0)
   })
@@ -16,16 +18,37 @@ pub fn recent_milkings(milkings: [Milking], now: Moment) -> List<Milking> {
 // They're in order of cow, and a cow is left out if it comes to 0 litres.
 pub fn expected_milkings(recent: [Milking], now: Moment, collection: Moment) -> List<Milking> {
   require now < collection
+  proved require has_distinct_milkings(recent)
+  claim succeeds == are_within_limit(recent, now, collection)
+  claim if succeeds { is_expected_from(result, recent, now, collection) }
+
+  by_cow = recent.group_by(milking => milking.cow)
+  cows = by_cow.keys().sorted_by(cow => cow_order(cow))
+  prove cows.all_distinct(cow => cow)
+  prove every milking in recent { cows.has(milking.cow) }
 
   var expected = List<Milking>()
-  for cow, own in recent.group_by(milking => milking.cow) {
+  for at, cow in cows {
+    invariant expected.all_distinct(milking => milking.cow)
+    invariant every milking in expected { cows[..at].has(milking.cow) }
+    invariant every milking in expected {
+      is_her_milk(milking, milkings_of(milking.cow, recent), now, collection)
+    }
+
+    invariant every done in cows[..at] {
+      is_covered(done, expected, recent, now, collection)
+        and expected_millilitres(milkings_of(done, recent), now, collection) <= 1_000_000_000
+    }
+
+    own = by_cow.get(cow) else panic("she's one of the keys")
+    prove own == milkings_of(cow, recent)
     litres = expected_volume(own, now, collection) else fail TooMuchMilk { cow }
     if litres > 0 {
       expected.push(Milking { cow, time: collection, litres, withhold: latest(own).withhold })
     }
   }
 
-  expected.sorted_by(milking => cow_order(milking.cow))
+  expected
 }
 
 // How well a cow's recent milkings show her rate.
@@ -33,12 +56,25 @@ pub type Basis = stopped | guessed | measured
 
 // Here and below, `own` is one cow's recent milkings, of which she has at least one.
 pub fn basis_of(own: [Milking], now: Moment) -> Basis {
+  require own.size > 0
+  claim (result is :stopped) == has_stopped(own, now)
+  claim (result is :guessed) == is_guessed(own, now)
+
   if now - latest(own).time > 24h { return :stopped }
   if latest(own).time - earliest(own).time < 6h { :guessed } else { :measured }
 }
 
 // Returns none if it's over a million litres.
 fn expected_volume(own: [Milking], now: Moment, collection: Moment) -> Volume? {
+  require own.size > 0, now < collection
+  proved require own.all_distinct(milking => milking.time)
+
+  spec exact = expected_millilitres(own, now, collection)
+  claim match result {
+    some(litres) => litres.units == exact
+    none => exact > 1_000_000_000
+  }
+
   total = own.sum(milking => i128(milking.litres.units))
   match basis_of(own, now) {
     :stopped => Litres(0)
@@ -55,6 +91,12 @@ fn expected_volume(own: [Milking], now: Moment, collection: Moment) -> Volume? {
 fn scale(millilitres: i128, span: Duration, ahead: Duration) -> Volume? {
   require millilitres >= 0, span > 0s, ahead > 0s
 
+  spec exact = to_tenth_of_litre(millilitres * ahead.micros(), span.micros())
+  claim match result {
+    some(litres) => litres.units == exact
+    none => exact > 1_000_000_000
+  }
+
   divisor = 100 * i128(span.micros())
   tenths = (2 * millilitres * ahead.micros() + divisor) / (2 * divisor)
   Volume.of(Litres.units(try Int.of(100 * tenths)))
@@ -66,6 +108,75 @@ fn earliest(own: [Milking]) -> read Milking {
 
 fn latest(own: [Milking]) -> read Milking {
   own.max_by(milking => milking.time) else panic("she has a recent milking")
+}
+
+// Whether `expected` has one milking for each cow that will give over 0 litres, with the right
+// volume and mark, and no others.
+pub spec fn is_expected_from(
+  expected: [Milking],
+  recent: [Milking],
+  now: Moment,
+  collection: Moment,
+) -> Bool {
+  expected.all_distinct(milking => milking.cow)
+    and (every milking in expected {
+      is_her_milk(milking, milkings_of(milking.cow, recent), now, collection)
+    })
+    and every milked in recent { is_covered(milked.cow, expected, recent, now, collection) }
+}
+
+spec fn is_covered(
+  cow: Cow,
+  expected: [Milking],
+  recent: [Milking],
+  now: Moment,
+  collection: Moment,
+) -> Bool {
+  expected_millilitres(milkings_of(cow, recent), now, collection) == 0
+    or any milking in expected { milking.cow == cow }
+}
+
+spec fn is_her_milk(expected: Milking, own: [Milking], now: Moment, collection: Moment) -> Bool {
+  expected.time == collection
+    and expected.litres > 0
+    and expected.litres.units == expected_millilitres(own, now, collection)
+    and expected.withhold == ends_marked(own)
+}
+
+pub spec fn are_within_limit(recent: [Milking], now: Moment, collection: Moment) -> Bool {
+  every milking in recent {
+    expected_millilitres(milkings_of(milking.cow, recent), now, collection) <= 1_000_000_000
+  }
+}
+
+pub spec fn expected_millilitres(own: [Milking], now: Moment, collection: Moment) -> Int {
+  opaque
+  first = own.map(milking => milking.time).min() else return 0
+  last = own.map(milking => milking.time).max() else return 0
+  ahead = (collection - now).micros()
+  if now - last > 24h { return 0 }
+  if last - first < 6h {
+    return to_tenth_of_litre(own.sum(milking => milking.litres.units) * ahead, 12h.micros())
+  }
+
+  later = own.filter(milking => milking.time > first).sum(milking => milking.litres.units)
+  to_tenth_of_litre(later * ahead, (last - first).micros())
+}
+
+// The multiple of 100 that's nearest to `total / weight`, with halves going up.
+spec fn to_tenth_of_litre(total: Int, weight: Int) -> Int {
+  claim if total >= 0 and weight > 0 {
+    result % 100 == 0 and (result - 50) * weight <= total < (result + 50) * weight
+  }
+
+  if weight > 0 { (total + 50 * weight) / (100 * weight) * 100 } else { 0 }
+}
+
+// Whether her latest milking is marked.
+pub spec fn ends_marked(own: [Milking]) -> Bool {
+  any last in own {
+    last.withhold and every other in own { other.time <= last.time }
+  }
 }
 
 pub spec fn is_recent(milking: Milking, now: Moment) -> Bool {

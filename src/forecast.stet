@@ -1,10 +1,13 @@
 // The library's way in: turns a farm's records into a forecast for its next tank.
 import ./average { Average, Portion, is_rounded }
 import ./buyer { Terms }
-import ./expected { TooMuchMilk, expected_milkings, is_recent, recent_milkings }
+import ./expected {
+  TooMuchMilk, are_within_limit, ends_marked, expected_milkings, expected_millilitres,
+  is_expected_from, is_recent, milkings_of, recent_milkings,
+}
 import ./grading { Grade, Grading, follows_terms, has_distinct_times, has_latest_results, is_grade }
 import ./herd { Freshness, Herd, NoEvidence, can_be_estimated, estimate_herd, is_estimated_from }
-import ./milk { Collection, Cow, Milking, Sample }
+import ./milk { Collection, Cow, Milking, Sample, has_distinct_milkings }
 import ./quality { Level, Measure, Quality }
 import ./tank { Tank, Volumes }
 import ./warnings { Warning, are_in_order, find_warnings, is_called_for }
@@ -63,6 +66,11 @@ pub fn Forecast.new(
   claim if succeeds { result.now == now and result.milkings == uncollected }
   claim if succeeds { result.next_collection == next_collection }
 
+  // A plan expects of each cow what her own recent milkings call for.
+  claim if succeeds and next_collection is some(due) {
+    is_expected_from(result.expected, lately, now, due)
+  }
+
   // Each measure is averaged by the buyer's rule for it, over its own latest results up to `now`.
   claim if succeeds { follows_terms(result.grading, terms) }
   claim if succeeds { has_latest_results(result.grading, past_collections) }
@@ -82,15 +90,17 @@ pub fn Forecast.new(
     }
   }
 
-  // Records are refused for a repeat, or for unmarked milk that nothing is known of, and only then.
-  claim if next_collection is none {
-    succeeds
-      == (has_distinct_milkings(uncollected)
-        and has_distinct_times(past_collections)
-        and every milking in uncollected {
-          milking.withhold or can_be_estimated(milking.cow, past_samples, past_collections)
-        })
-  }
+  // Records are refused for a repeat, for unmarked milk that nothing is known of, or for a plan
+  // that can't be made, and only then.
+  claim succeeds
+    == (has_distinct_milkings(uncollected)
+      and has_distinct_times(past_collections)
+      and (every milking in uncollected {
+        milking.withhold or can_be_estimated(milking.cow, past_samples, past_collections)
+      })
+      and if next_collection is some(due) {
+        can_be_planned(lately, past_samples, past_collections, now, due)
+      })
 
   var recent = List<Milking>(), expected = List<Milking>()
   if next_collection is some(due) {
@@ -109,6 +119,13 @@ pub fn Forecast.new(
 
   prove milkings == uncollected
   refuse_repeats(milkings, collections)
+
+  prove recent == lately
+  prove if next_collection is some(due) {
+    can_be_planned(lately, past_samples, past_collections, now, due) == every milking in expected {
+      milking.withhold or can_be_estimated(milking.cow, past_samples, past_collections)
+    }
+  }
 
   cows = unmarked_cows(milkings) + unmarked_cows(expected)
   age_limit = Freshness { now, max_age: max_sample_age }
@@ -146,8 +163,22 @@ spec fn is_uncollected(milking: Milking, records: Records, now: Moment) -> Bool 
     and every collection in records.collections { not (milking.time <= collection.time <= now) }
 }
 
-spec fn has_distinct_milkings(milkings: [Milking]) -> Bool {
-  milkings.all_distinct(milking => (milking.cow, milking.time))
+spec fn can_be_planned(
+  recent: [Milking],
+  samples: [Sample],
+  collections: [Collection],
+  now: Moment,
+  due: Moment,
+) -> Bool {
+  0s < due - now <= 168h
+    and has_distinct_milkings(recent)
+    and are_within_limit(recent, now, due)
+    and every milking in recent {
+      own = milkings_of(milking.cow, recent)
+      expected_millilitres(own, now, due) == 0
+        or ends_marked(own)
+        or can_be_estimated(milking.cow, samples, collections)
+    }
 }
 
 fn refuse_repeats(milkings: [Milking], collections: [Collection]) {

@@ -16,6 +16,10 @@ pub type Volume = Litres where 0 <= it <= 1_000_000
 
 pub data Milking { cow: Cow, time: Moment, litres: Volume, withhold: Bool }
 
+pub spec fn has_distinct_milkings(milkings: [Milking]) -> Bool {
+  milkings.all_distinct(milking => (milking.cow, milking.time))
+}
+
 pub data Sample { cow: Cow, time: Moment, readings: Readings }
 
 // A collection empties the tank, even if the lab has given no results for it yet.

@@ -80,6 +80,9 @@ pub fn shortest_list(
 
     if found is some(chosen) {
       cows = chosen.sorted().map(at => candidates[at].cow)
+      prove chosen.sorted().all_distinct(at => at)
+      prove cows.all_distinct(cow => cow)
+      prove is_fair_list(cows, forecast, max_cows)
       spec diverted = chosen.map(at => candidates[at])
       prove are_shares(diverted, forecast.divertable(), forecast.herd)
       prove is_split(forecast.divertable(), forecast.herd, shares, diverted, cows)

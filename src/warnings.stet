@@ -179,7 +179,18 @@ fn doubtful_rates(recent: [Milking], now: Moment) -> List<Warning> {
   }
 
   by_cow = recent.group_by(milking => milking.cow)
-  by_cow.keys().sorted_by(cow => cow_order(cow)).filter_map(cow => {
+  cows = by_cow.keys().sorted_by(cow => cow_order(cow))
+  prove cows.all_distinct(cow => cow)
+  prove every later in 0..cows.size {
+    every earlier in 0..later { is_listed_before(cows[earlier], cows[later]) }
+  }
+
+  prove every cow: Cow { cows.has(cow) == (milkings_of(cow, recent).size > 0) }
+  prove every cow in cows {
+    by_cow.get(cow) is some(own) and own == milkings_of(cow, recent)
+  }
+
+  cows.filter_map(cow => {
     own = by_cow.get(cow) else panic("she's one of the keys")
     match basis_of(own, now) {
       :stopped => Warning.stopped_milking(cow)
