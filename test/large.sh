@@ -54,6 +54,19 @@ expect_text 'To reach Premium, divert 5 cows (450.045 L):'
 forecast $(awk '$3 == "L" { print "--divert", $1 }' out)
 expect_text 'Likely band: Premium'
 
+# A plan can't take out what the five have already given, so they only reach an easier limit.
+cp terms.json strict.json
+forecast --next-collection 2027-01-05T00:00:00Z
+expect_text 'Expected 1050000 L: 1049790 L in the tank and 210 L diverted'
+expect_text 'No list of up to 5 sampled cows reaches a better band.'
+
+sed 's/"max_cells": 100/"max_cells": 106/' strict.json > terms.json
+forecast --next-collection 2027-01-05T00:00:00Z
+expect_text 'To reach Premium, divert 5 cows from now on (1050 L):'
+forecast --next-collection 2027-01-05T00:00:00Z $(awk '$3 == "L" { print "--divert", $1 }' out)
+expect_text 'Likely band: Premium'
+mv strict.json terms.json
+
 # No list can raise both fat and protein. The search can't tell, so it has to stop and say so.
 sed 's/600/1/; s/4.40/4.41/; s/3.50/3.51/' terms.json > harder.json
 mv harder.json terms.json
@@ -71,3 +84,7 @@ awk 'BEGIN {
 forecast
 [ "$(grep -c 'between marked ones' out)" = 125000 ] || { echo 'wrong count of marks'; exit 1; }
 [ "$(grep -c 'but no milking' out)" = 4999 ] || { echo 'wrong count of unknown cows'; exit 1; }
+
+# Her rate comes from all of those milkings, and her latest is marked.
+forecast --next-collection 2026-12-30T00:00:00Z
+expect_text 'Expected 86400 L: 0 L in the tank and 86400 L diverted'

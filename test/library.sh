@@ -43,16 +43,33 @@ fn main() {
   }
 
   for warning in forecast.warnings { Console.print(describe(warning)) }
+
+  plan = Forecast(records, terms, now, next_collection: now + 24h)
+  for diversion in suggest(plan).diversions {
+    outcome = diversion.outcome
+    litres = "{outcome.milked.litres} + {outcome.expected.litres} = {outcome.tank.litres}"
+    Console.print("plan {terms.bands[diversion.band].name}: {diversion.cows.join(", ")}, {litres}")
+  }
+
+  for warning in plan.warnings { Console.print("plan {describe(warning)}") }
 }
 END
 
 stet run src/main.stet > out
-printf 'Premium: Bertha, Dirkje\nStandard: Bertha\n' | diff - out
+diff - out <<'END'
+Premium: Bertha, Dirkje
+Standard: Bertha
+plan Standard: Bertha, 234.300 + 224.500 = 458.800
+END
 
 # With a slip of each kind in the files, the program gets the warnings as values.
 echo 'Geertje,2027-01-06T12:11:00+01:00,5,no' >> src/milkings.csv
 sed 's/,265$/,/' "$project"/demo/collections.csv > src/collections.csv
 sed 's/Bertha/bertha/' "$project"/demo/samples.csv > src/samples.csv
+echo 'Jet,2027-01-06T05:00:00+01:00,6.025,no' >> src/milkings.csv
+echo 'Kee,2027-01-06T04:59:59+01:00,8,no' >> src/milkings.csv
 stet run src/main.stet > out
-grep -v '^Premium:' out > warnings
+grep -v -e '^Premium:' -e '^plan ' out > warnings
 printf 'unmarked: Geertje 5.000\nlate: cells 1\nunknown: bertha\n' | diff - warnings
+tail -n 2 out > warnings
+printf 'plan guessed: Jet\nplan stopped: Kee\n' | diff - warnings
