@@ -1,19 +1,24 @@
 # Milk Tank Quality Bands
 
-A Stet library that predicts the quality band of a dairy farm's next tank, and finds the fewest cows
-whose milk could be kept separate to get a better one. The command `tankbands` drives it from files.
+A Stet library that plans a dairy farm's coming collection. It predicts the tank's quality band, and
+finds the fewest cows whose milk could be kept separate from now on to get a better one. The command
+`tankbands` drives it from files.
 
-It mixes the robot's milkings since the last collection, using each cow's latest sample. It then
-averages that tank with the past ones, by the buyer's rule for each of fat, protein and cell count.
-NOTES.md has the choices that the spec left open.
+It mixes the robot's milkings since the last collection with the milk that's still expected, using
+each cow's latest sample. It then averages that tank with the past ones, by the buyer's rule for each
+of fat, protein and cell count. NOTES.md has the exact rules, and the choices that the spec left open.
 
 ## Run it
 
     stet build
     tmp/main --milkings demo/milkings.csv --samples demo/samples.csv \
-      --collections demo/collections.csv --terms demo/terms.json --at 2027-01-07T05:00:00+01:00
+      --collections demo/collections.csv --terms demo/terms.json \
+      --at 2027-01-07T05:00:00+01:00 --next-collection 2027-01-08T05:00:00+01:00
 
 Part of what that prints:
+
+    Milked 254.1 L: 234.3 L in the tank and 19.8 L diverted, of which 19.8 L is marked for withholding
+    Expected 271.1 L: 250.2 L in the tank and 20.9 L diverted, of which 20.9 L is marked for withholding
 
     Measure          Tank  Rolling  Average
     fat (%)          4.40     4.39  volume weighted, 3 collections
@@ -22,17 +27,18 @@ Part of what that prints:
 
     Likely band: Reduced
 
-    To reach Standard, divert 1 cow (24.2 L):
+    To reach Standard, divert 1 cow from now on (25.7 L):
     Cow       Milk   Fat  Protein  Cells
-    Bertha  24.2 L  4.31     3.49   1850
-    That leaves 210.1 L in the tank, with rolling fat 4.39, protein 3.53, cells 217.
+    Bertha  25.7 L  4.31     3.49   1850
+    That leaves 458.8 L in the tank, with rolling fat 4.39, protein 3.53, cells 238.
 
     Cows to sample:
     Els  fat, protein, cells  stale sample from 2026-11-03T05:00:00Z
     Ida  fat, protein, cells  no sample, so the last tank result stands in
 
-Add `--divert Bertha` to recalculate the tank without her. `--help` lists the other options. The exit
-code is 0 for a report, whatever its band, 2 for input that can't be used and 3 if output was lost.
+Add `--divert Bertha` to recalculate the tank without her expected milk. `--help` lists the other
+options. The exit code is 0 for a report, whatever its band, 2 for input that can't be used and 3 if
+output was lost.
 
 If a suggested cow is shown with "(no sample)", sample her before you divert her. That value is the
 last tank's and not hers, so her milk could be lost for nothing.
@@ -48,6 +54,21 @@ Fat and protein are percentages, and cells are thousands per mL. Leave one blank
 Times are RFC 3339, with an offset. A CSV file with semicolons has decimal commas, as in Dutch.
 A file that's cut off in its last number is believed: the demo with 26 for 265 says Premium.
 
+## Planning, and its limits
+
+The collection can be up to 7 days ahead. Each cow is expected to go on at her rate of the last 72
+hours, so the file needs those milkings too, even if they've been collected. If her latest milking is
+marked, so is all her expected milk. A diversion takes only expected milk, so plan early: just after a
+collection, a list can do the most.
+
+- Real yields vary, so a list that only just reaches its band may miss it.
+- A gap in a cow's records lowers her rate.
+- The start or end of a treatment isn't foreseen.
+
+Without `--next-collection`, the report grades only what has been milked, and a diversion takes all of
+a cow's milk since the last collection. That shows what would have helped, but milk that's mixed can't
+be taken out, so don't follow those lists from now on.
+
 ## Warnings
 
 If the records may be misleading the forecast, the report ends like this:
@@ -59,6 +80,14 @@ If the records may be misleading the forecast, the report ends like this:
 
 The forecast still takes the records as they are. The unmarked milk is in the tank, the average
 reaches back to older results, and bertha's sample isn't used. So correct any slip, and run it again.
+
+A plan can add two more kinds:
+
+    Jet has under 6 hours of milkings, so her expected milk is a guess.
+    Kee has no milking in the last 24 hours, so no more is expected.
+
+The guess is that Jet's milkings were 12 hours' milk. A cow with no milking in the last 72 hours gets
+neither warning, and nothing is expected of her.
 
 The warnings have limits. A mark that's missed at the start or end of a treatment can't be seen: there
 has to be a later marked milking, and one at most 48 hours earlier. And a cow that was lately dried
@@ -73,8 +102,8 @@ files' text to `read_milkings`, `read_samples`, `read_collections` and `read_ter
 ```stet
 import farm/tankbands { Forecast, Records, Terms, suggest }
 
-pub fn print_advice(records: Records, terms: Terms) {
-  forecast = Forecast(records, terms, Clock.now())
+pub fn print_advice(records: Records, terms: Terms, collection: Moment) {
+  forecast = Forecast(records, terms, Clock.now(), next_collection: collection)
   for warning in forecast.warnings { Console.print("Check the records: {warning}") }
 
   grade = forecast.outcome().grade else return Console.print("The tank is empty.")
@@ -82,23 +111,33 @@ pub fn print_advice(records: Records, terms: Terms) {
 
   advice = suggest(forecast)
   for diversion in advice.diversions {
-    Console.print("For {terms.bands[diversion.band].name}, divert {diversion.cows.join(", ")}.")
+    band = terms.bands[diversion.band].name
+    Console.print("For {band}, divert {diversion.cows.join(", ")} from now on.")
   }
 
   if not advice.is_complete { Console.print("The search was cut short.") }
 }
 ```
 
-`forecast.herd` has each cow's estimates, and says which are stale. `forecast.outcome(cows)`
-recalculates the tank without any cows that you choose. `forecast.warnings` has the report's warnings,
-in the same order. Each is a `Warning`: `:missed_mark(milking)`, `:late_result(measure, collections)`
-or `:unknown_cow(cow)`.
+`forecast.herd` has each cow's estimates, and says which are stale. `forecast.expected` has her
+expected milk, as one milking at the time of the collection. `forecast.outcome(cows)` recalculates the
+tank with any cows that you choose diverted. Its `tank` is the whole tank at collection, and `milked`
+and `expected` are the report's two lines of volumes. Besides `Repeated` and `NoEvidence`, a plan can
+fail with `CollectionOutOfRange` or `TooMuchMilk`.
+
+`forecast.warnings` has the report's warnings, in the same order. Each is a `Warning`:
+`:missed_mark(milking)`, `:late_result(measure, collections)`, `:unknown_cow(cow)`, or in a plan,
+`:stopped_milking(cow)` or `:guessed_milk(cow)`.
 
 ## How sure it is
 
 **Proved,** for every call of the library that returns:
-- No tank holds a milking that's marked for withholding.
-- The tank and the diverted milk add up exactly to what was milked since the last collection.
+- No tank holds milk that's marked for withholding, whether it's milked or expected.
+- The tank and the diverted milk add up exactly, both for what was milked since the last collection
+  and for what's expected.
+- In a plan, unmarked milk that has been milked stays in the tank, whoever is diverted.
+- Each cow's expected milk has exactly the volume and mark that the rules in NOTES.md give for her own
+  milkings. No cow with over 0 L is left out, and none is counted twice.
 - A cow's estimate of a measure comes from her own latest sample that has it, up to the time of the
   forecast. Of two from one moment, the worse counts. It's marked as stale exactly when it's older
   than the caller's limit. With no such sample, the latest tank result stands in, marked as that.
@@ -108,15 +147,18 @@ or `:unknown_cow(cow)`.
   as the buyer's rule asks for, or else all that there are. A collection with a blank result is
   passed over, so a result that's still to come from the lab can change the band.
 - The band that's reported is the best one whose limits the rolling averages all meet.
-- A suggested diversion's band is that of the tank recalculated from the milkings without those cows.
-  It meets that band's limit on every measure, and that band is better than the likely one. The
-  search can't propose a list that the recalculation would reject.
-- A list is within the caller's limit and has no cow twice. Each of its cows has milk in the tank and
-  a sample of at least one measure, though maybe not the one that she's diverted for. No band gets
-  two lists.
+- A suggested diversion's band is that of the tank recalculated without those cows' milk, or in a
+  plan, without just their expected milk. That tank isn't empty and meets the band's limit on every
+  measure, and the band is better than the likely one. The search can't propose a list that the
+  recalculation would reject.
+- A list is within the caller's limit and has no cow twice. Each of its cows has milk in the tank, or
+  in a plan, unmarked milk to come. She has a sample of at least one measure, though maybe not the one
+  that she's diverted for. No band gets two lists.
 - `Forecast` refuses records exactly when a past collection or an uncollected milking is repeated, or
   when an uncollected, unmarked milking, even of 0 litres, has a measure that neither a sample nor a
-  tank result gives.
+  tank result gives. A plan is also refused exactly when its collection is out of range, a milking
+  that a rate goes by is repeated, a cow would give over a million litres, or unmarked expected milk
+  has such a measure.
 - A forecast has every warning that the rules in NOTES.md call for, once and in order, and no other,
   whatever the order of the records. All of the above holds whether there are warnings or not.
 
@@ -127,8 +169,10 @@ on suggestions would hold if nothing were ever suggested.
 - That a list is found whenever there is one, with the fewest cows and then the least milk, or else
   the search says that it was cut short. A band may go without if a better band's list costs no more.
   That's compared with trying every list, on thousands of small farms, including ones with extreme
-  values, limits that are only just met, and many bands that ask for different things.
-- Reading the files and the options, including the mark for withholding.
+  values, limits that are only just met, and many bands that ask for different things. Plans are
+  compared in the same way, on ordinary and extreme farms.
+- Reading the files and the options, including the mark for withholding and the names that `--divert`
+  accepts.
 - The report, including that it lists each stale estimate and stand-in, its count of later
   records, and that it prints each warning and still exits with 0.
 
@@ -137,6 +181,7 @@ still checked at run time, so a bug there would stop the program and not give a 
 
 None of this can say how well an old sample describes today's milk.
 
-A million milkings from 5,000 cows take about a second and 200 MB. The search for long lists in a
-large herd can run out of steps, and the report then says so. So can a search for five cows, if dozens
-have the very same milk, and with a geometric mean of 600 collections that can take 20 seconds.
+A million milkings from 5,000 cows take about a second and 200 MB, or 300 MB for a plan if they're
+all from the last 72 hours. The search for long lists in a large herd can run out of steps, and the
+report then says so. So can a search for five cows, if dozens have the very same milk, and with a
+geometric mean of 600 collections that can take 20 seconds.
