@@ -78,20 +78,25 @@ fn missed_marks(uncollected: [Milking], milkings: [Milking], now: Moment) -> Lis
       milkings.has(other) and other.cow == milking.cow and other.withhold and other.time <= now
     }
 
+    // None of her marked milkings is missing.
     prove every other in milkings {
       if other.cow == milking.cow and other.withhold and other.time <= now { marked.has(other) }
     }
 
     if not milking.withhold and milking.litres > 0 and is_between_marks(milking.time, marked) {
+      // The binary search finds what the rule asks for.
       prove is_missed_mark(milking, milkings, now)
       missed.push(milking)
     } else {
-      prove not is_missed_mark(milking, milkings, now)
+      prove not is_missed_mark(milking, milkings, now)  // And it misses nothing.
     }
   }
 
+  // With no ties, the sort gives a strict order. The proof is slow without this step.
   prove missed.all_distinct(milking => (milking.cow, milking.time))
   missed.sort_by(milking => (milking.time, cow_order(milking.cow)))
+
+  // Sorting neither adds a milking nor loses one.
   prove every milking: Milking {
     missed.has(milking) == (uncollected.has(milking) and is_missed_mark(milking, milkings, now))
   }
