@@ -1,7 +1,11 @@
 # Notes
 
 ## Open questions about the spec
-None.
+- **What if a milking after a cow's release is still marked?** The ticket for `--release` says that all
+  her milk after TIME counts as in the tank, and TIME may be before the forecast's. Rule 1 says that
+  marked milk never does, and the ticket doesn't name that rule, so such a milking stays diverted.
+  Her expected milk is still released, as the ticket says, with no warning. But the mark could mean
+  a new treatment. Should the release then be refused, or get a warning?
 
 ## Rules that must always hold
 1. Milk that's marked for withholding, whether milked or expected, is never in the tank that's graded.
@@ -16,7 +20,8 @@ None.
 8. I get every warning that the rules call for, once, and no others, whatever the order of my records.
 9. A warning never changes a volume, an estimate, a band, a suggested list or the exit code.
 10. When I plan, milk that's already in the tank stays there. A suggested list reaches its band with
-    only its cows' expected milk diverted.
+    only its cows' expected milk diverted, and with any released milk counted.
+11. A release never changes how much is milked or expected in all.
 
 ## Other rules
 - The next tank has the milkings after the last collection, up to the time of the forecast. Unless
@@ -78,7 +83,8 @@ None.
 - Otherwise, her rate is the litres of all but the earliest, over the time from earliest to latest.
 - She's expected to give her rate times the time to the collection, rounded once to 0.1 L, with halves
   going up. If that's over a million litres once it's rounded, it's refused, even if it's marked.
-- All her expected milk is marked if her latest recent milking is, even one of 0 litres.
+- Her expected milk is marked if her latest recent milking is, even one of 0 litres. That's all of it,
+  unless I release her.
 - What's in the tank is graded together with the expected milk, and both count in its volume.
 - A cow with over 0 L of unmarked expected milk is estimated like one with milk in the tank. Staleness
   goes by the forecast's time.
@@ -86,3 +92,17 @@ None.
   milking since the last collection. If nothing is expected of her, it diverts nothing.
 - Only a sampled cow with over 0 L of unmarked expected milk is suggested. The fewest cows are
   preferred, and then the least expected milk. A list may take it all if the tank already has milk.
+
+### When I release a cow
+- If her expected milk is marked, her rate times the time to the collection is released, even if the
+  rate is a guess. That time starts at the release or the forecast, whichever is later. The volume is
+  rounded to 0.1 L, with halves going up, and the rest of her expected total stays marked.
+- Nothing is released if the release is at or after the collection, or her expected milk isn't marked.
+- Released milk is unmarked expected milk, for estimates, lists and `--divert`. So with over 0 L of it,
+  a plan is refused if neither a sample nor a tank result gives one of her measures.
+- A release changes no milking's mark, and no warning.
+- In `--release COW=TIME`, the name is all that comes before the last `=`, spaces included.
+- The command refuses a release without `--next-collection`, one that isn't a name and a time, a cow
+  that's released twice, even for the same time, and a name that `--divert` would refuse.
+- The library takes one time for each cow. It ignores a release without a plan, or for a name that
+  nothing is expected of.
