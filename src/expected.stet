@@ -4,6 +4,9 @@ import ./milk { Cow, Litres, Milking, Volume, cow_order, has_distinct_milkings }
 // The cow would be expected to give over a million litres.
 pub data TooMuchMilk { cow: Cow }
 
+// The time at which each cow's withholding ends, where the farmer knows it.
+pub type Releases = Map<Cow, Moment>
+
 // The milkings that expected milk goes by. An unmarked one of 0 litres is a failed visit, which
 // says nothing of her rate, or of whether she's still being treated.
 pub fn recent_milkings(milkings: [Milking], now: Moment) -> List<Milking> {
@@ -14,9 +17,14 @@ pub fn recent_milkings(milkings: [Milking], now: Moment) -> List<Milking> {
   })
 }
 
-// Returns all the milk that each cow will give, as one milking at the time of the collection.
-// They're in order of cow, and a cow is left out if it comes to 0 litres.
-pub fn expected_milkings(recent: [Milking], now: Moment, collection: Moment) -> List<Milking> {
+// Returns all the milk that each cow will give, in order of cow. Her marked milk and then her
+// unmarked milk are each one milking at the time of the collection, unless they come to 0 litres.
+pub fn expected_milkings(
+  recent: [Milking],
+  now: Moment,
+  collection: Moment,
+  releases: Releases = Releases(),
+) -> List<Milking> {
   require now < collection
   proved require has_distinct_milkings(recent)
   claim succeeds == are_within_limit(recent, now, collection)
@@ -42,13 +50,33 @@ pub fn expected_milkings(recent: [Milking], now: Moment, collection: Moment) -> 
 
     own = by_cow.get(cow) else panic("she's one of the keys")
     prove own == milkings_of(cow, recent)
-    litres = expected_volume(own, now, collection) else fail TooMuchMilk { cow }
-    if litres > 0 {
-      expected.push(Milking { cow, time: collection, litres, withhold: latest(own).withhold })
+    total = expected_volume(own, now, collection - now) else fail TooMuchMilk { cow }
+    unmarked = if latest(own).withhold {
+      released_volume(own, now, collection, releases.get(cow))
+    } else {
+      total
+    }
+
+    // The marked part isn't rounded by itself, since the two parts could then miss the total.
+    if total > unmarked {
+      expected.push(Milking { cow, time: collection, litres: total - unmarked, withhold: true })
+    }
+
+    if unmarked > 0 {
+      expected.push(Milking { cow, time: collection, litres: unmarked, withhold: false })
     }
   }
 
   expected
+}
+
+// The part of her expected milk that comes after her release, if she has one.
+fn released_volume(own: [Milking], now: Moment, collection: Moment, release: Moment?) -> Volume {
+  require own.size > 0, now < collection
+
+  start = max(now, release else collection)
+  if start >= collection { return 0 }
+  expected_volume(own, now, collection - start) else panic("it's no more than her total")
 }
 
 // How well a cow's recent milkings show her rate.
@@ -64,12 +92,12 @@ pub fn basis_of(own: [Milking], now: Moment) -> Basis {
   if latest(own).time - earliest(own).time < 6h { :guessed } else { :measured }
 }
 
-// Returns none if it's over a million litres.
-fn expected_volume(own: [Milking], now: Moment, collection: Moment) -> Volume? {
-  require own.size > 0, now < collection
+// What she gives in `ahead`. Returns none if it's over a million litres.
+fn expected_volume(own: [Milking], now: Moment, ahead: Duration) -> Volume? {
+  require own.size > 0, ahead > 0s
   proved require own.all_distinct(milking => milking.time)
 
-  spec exact = expected_millilitres(own, now, collection)
+  spec exact = millilitres_in(ahead, own, now)
   claim match result {
     some(litres) => litres.units == exact
     none => exact > 1_000_000_000
@@ -78,11 +106,11 @@ fn expected_volume(own: [Milking], now: Moment, collection: Moment) -> Volume? {
   total = own.sum(milking => i128(milking.litres.units))
   match basis_of(own, now) {
     :stopped => Litres(0)
-    :guessed => scale(total, 12h, collection - now)
+    :guessed => scale(total, 12h, ahead)
     :measured => {
       // The earliest milking's milk was made before the time that's measured.
       first = earliest(own)
-      scale(total - first.litres.units, latest(own).time - first.time, collection - now)
+      scale(total - first.litres.units, latest(own).time - first.time, ahead)
     }
   }
 }
@@ -150,10 +178,15 @@ pub spec fn are_within_limit(recent: [Milking], now: Moment, collection: Moment)
 }
 
 pub spec fn expected_millilitres(own: [Milking], now: Moment, collection: Moment) -> Int {
+  millilitres_in(collection - now, own, now)
+}
+
+// Her rate times `time`, rounded.
+spec fn millilitres_in(time: Duration, own: [Milking], now: Moment) -> Int {
   opaque
   first = own.map(milking => milking.time).min() else return 0
   last = own.map(milking => milking.time).max() else return 0
-  ahead = (collection - now).micros()
+  ahead = time.micros()
   if now - last > 24h { return 0 }
   if last - first < 6h {
     return to_tenth_of_litre(own.sum(milking => milking.litres.units) * ahead, 12h.micros())

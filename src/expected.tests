@@ -66,3 +66,52 @@ test "each cow goes by her own milkings, and they're in order of cow" {
   expect expected.map(milking => milking.cow) == ["9", "10", "Anna"]
   expect expected.map(milking => milking.litres) == [2, 6, 4]
 }
+
+// The marked and the unmarked litres that are expected in 24 hours, with Anna released.
+fn parts_from(milkings: [Milking], release: Moment) -> (Litres, Litres) {
+  releases: Releases = Map.of_pairs([("Anna", release)])
+  expected = expected_milkings(recent_milkings(milkings, now), now, now + 24h, releases)
+  expect expected.all(milking => milking.litres > 0)
+  (
+    expected.filter(milking => milking.withhold).sum(milking => milking.litres),
+    expected.filter(milking => not milking.withhold).sum(milking => milking.litres),
+  )
+}
+
+// That's 1 L an hour.
+const treated: List<Milking> = [milked(20h, 500), milked(4h, 16, withhold: true)]
+
+test "a release frees her rate times the time that's left, and the rest stays marked" {
+  expect parts_from(treated, now + 18h) == (18, 6)
+  expect parts_from([milked(1h, 6, withhold: true)], now + 18h) == (9, 3)
+}
+
+test "a release up to the forecast frees all her expected milk, and no more" {
+  expect parts_from(treated, now - each(0s, 1us, 4h, 5h, 24h * 36_500)) == (0, 24)
+}
+
+test "a release from the collection on frees nothing" {
+  expect parts_from(treated, now + 24h + each(0s, 1us, 24h * 36_500)) == (24, 0)
+}
+
+test "released milk is rounded with halves going up, and the marked part makes up the total" {
+  expect parts_from(treated, now + 24h - 3m) == (23.9, 0.1)
+  expect parts_from(treated, now + 24h - 3m + 1us) == (24, 0)
+  expect parts_from(treated, now + 3m) == (0, 24)
+  expect parts_from(treated, now + 3m + 1us) == (0.1, 23.9)
+
+  // Half of her rounded 0.1 L would round up, but half of her exact 0.05 L doesn't.
+  expect parts_from([milked(1h, 0.025, withhold: true)], now + 12h) == (0.1, 0)
+}
+
+test "a release does nothing for unmarked milk, a cow that has stopped, or another cow" {
+  release = now + each(-1h, 6h, 48h)
+  expect parts_from([milked(1h, 6)], release) == (0, 12)
+  expect parts_from([milked(25h, 6, withhold: true)], release) == (0, 0)
+  expect parts_from([milked(1h, 6, withhold: true, cow: "anna")], release) == (12, 0)
+}
+
+test "the million litres are for her two parts together" {
+  expect parts_from([milked(1h, 500_000.024, withhold: true)], now + 12h) == (500_000, 500_000)
+  expect parts_from([milked(1h, 500_000.025, withhold: true)], now + 12h) fails TooMuchMilk { .. }
+}
