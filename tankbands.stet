@@ -47,6 +47,7 @@ pub type BandName = buyer.BandName
 
 // The forecast, and what it's made from.
 pub type Forecast = forecasting.Forecast
+pub type Releases = expected.Releases
 pub type Herd = herd.Herd
 pub type Estimate = herd.Estimate
 pub type Source = herd.Source

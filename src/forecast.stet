@@ -2,7 +2,7 @@
 import ./average { Average, Portion, is_rounded }
 import ./buyer { Terms }
 import ./expected {
-  TooMuchMilk, are_within_limit, ends_marked, expected_milkings, expected_millilitres,
+  Releases, TooMuchMilk, are_within_limit, ends_marked, expected_milkings, expected_millilitres,
   is_expected_from, is_recent, milkings_of, recent_milkings,
 }
 import ./grading { Grade, Grading, follows_terms, has_distinct_times, has_latest_results, is_grade }
@@ -30,6 +30,7 @@ pub type Forecast {
   pub readonly next_collection: Moment?,  // None unless the caller is planning for it.
   pub readonly milkings: List<Milking>,   // Those after the last collection, up to `now`.
   // The milk that's still to come, as one milking for each cow with over 0 litres, in order of cow.
+  // If only part of hers is released, she has two: the marked part, and then the released one.
   pub readonly expected: List<Milking>,
   pub readonly herd: Herd,
   pub readonly grading: Grading,
@@ -50,12 +51,15 @@ pub data Outcome {
 }
 
 // With a `next_collection`, the forecast is a plan, which adds the milk that's expected by then.
+// What a cow is expected to give after her time in `releases` isn't marked. A milking in the
+// records keeps its mark, even if it's from after that time.
 pub fn Forecast.new(
   records: Records,
   terms: Terms,
   now: Moment,
   max_sample_age: Duration = default_max_sample_age,
   next_collection: Moment? = none,
+  releases: Releases = Releases(),
 ) -> Forecast fails Repeated | NoEvidence | CollectionOutOfRange | TooMuchMilk {
   spec uncollected = records.milkings.filter(milking => is_uncollected(milking, records, now))
   spec lately =
@@ -107,7 +111,7 @@ pub fn Forecast.new(
     if not (0s < due - now <= 24h * 7) { fail CollectionOutOfRange { now, next_collection: due } }
     recent = recent_milkings(records.milkings, now)
     refuse_repeats(recent, [])
-    expected = expected_milkings(recent, now, due)
+    expected = expected_milkings(recent, now, due, releases)
   }
 
   samples = records.samples.filter(sample => sample.time <= now)

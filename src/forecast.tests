@@ -191,3 +191,49 @@ test "marked expected milk stays out of the tank" {
   expect outcome.tank.volumes() == Volumes { litres: 400, diverted: 74, withheld: 74 }
   expect outcome.grade == outcome_of(two_cows).grade
 }
+
+// Anna's milking of just now is marked, and so are the 12 L that she's expected to give.
+fn with_anna_treated() -> Records {
+  var records = with_anna_milked()
+  records.milkings[2].withhold = true
+  records
+}
+
+fn plan_releasing(cow: Cow, release: Moment, records: Records) -> Forecast {
+  releases: Releases = Map.of_pairs([(cow, release)])
+  Forecast(records, simple_terms, now, next_collection: now + 12h, releases: releases)
+}
+
+test "released milk is graded, and diverting it doesn't make it marked" {
+  plan = plan_releasing("Anna", now + 4h, with_anna_treated())
+  marked = Milking { cow: "Anna", time: now + 12h, litres: 4, withhold: true }
+  expect plan.expected == [marked, Milking { ..marked, litres: 8, withhold: false }]
+  expect plan.outcome().expected == Volumes { litres: 8, diverted: 4, withheld: 4 }
+  expect plan.outcome().grade?.tank.cells == 296
+  expect plan.outcome(["Anna"]).expected == Volumes { litres: 0, diverted: 12, withheld: 4 }
+}
+
+test "a marked milking stays out of the tank, even if it's from after her release" {
+  outcome = plan_releasing("Anna", now - 1h, with_anna_treated()).outcome()
+  expect outcome.milked == Volumes { litres: 400, diverted: 62, withheld: 62 }
+  expect outcome.expected == Volumes { litres: 12, diverted: 0, withheld: 0 }
+}
+
+test "released milk needs an estimate, unless it comes to 0 litres" {
+  var records = copy two_cows
+  records.milkings.push(Milking { cow: "Clara", time: now, litres: 12, withhold: true })
+  expect plan_releasing("Clara", now + 12h - 3m, records) fails NoEvidence {
+    cow: "Clara",
+    measure: :fat,
+  }
+
+  expect not plan_releasing("Clara", now + 12h - 2m, records).herd.has("Clara")
+}
+
+test "a release is ignored without a plan, or if nothing is expected of that name" {
+  records = with_anna_treated()
+  releases: Releases = Map.of_pairs([("Anna", hour(0))])
+  expect Forecast(records, simple_terms, now, releases: releases).outcome() == outcome_of(records)
+  expect plan_releasing(each("anna", "Bertha"), now, records).outcome()
+    == plan_for(records).outcome()
+}

@@ -10,7 +10,7 @@ stet add "$project" farm/tankbands
 cp "$project"/demo/* src/
 
 cat > src/main.stet <<'END'
-import farm/tankbands { Forecast, Records, Warning, suggest }
+import farm/tankbands { Forecast, Records, Releases, Warning, suggest }
 import time
 
 const milkings: [u8] = embed "milkings.csv"
@@ -51,6 +51,13 @@ fn main() {
     Console.print("plan {terms.bands[diversion.band].name}: {diversion.cows.join(", ")}, {litres}")
   }
 
+  releases: Releases = Map.of_pairs([("Geertje", now + 6h)])
+  released = Forecast(records, terms, now, next_collection: now + 24h, releases: releases)
+  for diversion in suggest(released).diversions {
+    marked = diversion.outcome.expected.withheld
+    Console.print("plan with a release: {diversion.cows.join(", ")}, {marked} marked")
+  }
+
   for warning in plan.warnings { Console.print("plan {describe(warning)}") }
 }
 END
@@ -60,6 +67,7 @@ diff - out <<'END'
 Premium: Bertha, Dirkje
 Standard: Bertha
 plan Standard: Bertha, 234.300 + 224.500 = 458.800
+plan with a release: Bertha, Geertje, 5.200 marked
 END
 
 # With a slip of each kind in the files, the program gets the warnings as values.
