@@ -2,8 +2,9 @@
 import cli
 import io
 import system
+import time
 import ./diversion { default_max_cows, default_search_steps, suggest }
-import ./expected { TooMuchMilk }
+import ./expected { Releases, TooMuchMilk }
 import ./forecast { CollectionOutOfRange, Forecast, Records, Repeated, default_max_sample_age }
 import ./formats
 import ./herd { NoEvidence }
@@ -18,6 +19,7 @@ data Options {
   terms: cli.File,  // JSON with the buyer's averaging rules and bands
   at: Moment?,  // the time of the forecast, if it isn't now
   next_collection: Moment?,  // plan for this collection, and divert only the milk that's to come
+  release: List<Text>,  // in a plan, this cow's withholding ends at this time
   stale_days: Days?,  // a sample is stale after this many days, in place of 42
   max_cows: Size = default_max_cows,  // the longest list of cows to suggest
   search_steps: Size = default_search_steps,  // how long to search for each band's list
@@ -29,6 +31,7 @@ type Days = Int where it >= 0
 Options is cli.Cli {
   at as "--at TIME",
   next_collection as "--next-collection TIME",
+  release as "--release COW=TIME",
   stale_days as "--stale-days DAYS",
   divert as "--divert COW"
 }
@@ -57,13 +60,41 @@ fn read_records(options: Options) -> Records {
   }
 }
 
-fn read_forecast(options: Options) -> Forecast {
+fn read_releases(options: Options) -> Releases {
+  if not options.release.is_empty() and options.next_collection is none {
+    fail Refusal { message: "--release: needs --next-collection" }
+  }
+
+  var releases = Releases()
+  for text in options.release {
+    (cow, release) = parse_release(text) else fail Refusal {
+      message: "--release: {text} isn't a name and a time, such as Anna=2027-06-04T08:00:00Z",
+    }
+
+    if releases.has(cow) {
+      fail Refusal { message: "--release: cow {cow} is released twice" }
+    }
+
+    releases[cow] = release
+  }
+
+  releases
+}
+
+// A name may have an = of its own, but a time can't.
+fn parse_release(text: Str) -> (Cow, Moment)? {
+  (name, rest) = text.cut_last('=')
+  (try Cow.of(name), try time.parse(try rest))
+}
+
+fn read_forecast(options: Options, releases: Releases) -> Forecast {
   terms_text = read_text(options.terms)
   terms = formats.read_terms(terms_text) catch e { fail refusal_in(options.terms, "{e}") }
   records = read_records(options)
   max_age = options.stale_days.map(days => 24h * days) else default_max_sample_age
+  now = options.at else Clock.now()
 
-  Forecast(records, terms, options.at else Clock.now(), max_age, options.next_collection) catch e {
+  Forecast(records, terms, now, max_age, options.next_collection, releases) catch e {
     fail match e {
       Repeated(:milking(cow, at)) =>
         refusal_in(options.milkings, "cow {cow} has two milkings at {report.timestamp(at)}")
@@ -82,16 +113,25 @@ fn read_forecast(options: Options) -> Forecast {
   }
 }
 
-fn run(options: Options) -> Text {
-  forecast = read_forecast(options)
-  for cow in options.divert {
-    // A misspelled name would otherwise look like a diversion that doesn't help.
-    is_known = forecast.milkings.any(milking => milking.cow == cow)
-      or forecast.expected.any(milking => milking.cow == cow)
-    if not is_known {
-      fail Refusal { message: "--divert: cow {cow} has no milking since the last collection" }
+// A misspelled name would otherwise look like a diversion or a release that makes no difference.
+fn refuse_unknown(option: Str, cows: [Cow], forecast: Forecast) {
+  var unknown = Set.of(cows)
+  for milkings in [forecast.milkings[..], forecast.expected[..]] {
+    for milking in milkings {
+      if unknown.is_empty() { return }
+      unknown.swap_remove(milking.cow)
     }
   }
+
+  cow = cows.first_where(cow => unknown.has(cow)) else return
+  fail Refusal { message: "{option}: cow {cow} has no milking since the last collection" }
+}
+
+fn run(options: Options) -> Text {
+  releases = read_releases(options)
+  forecast = read_forecast(options, releases)
+  refuse_unknown("--release", releases.keys(), forecast)
+  refuse_unknown("--divert", options.divert, forecast)
 
   outcome = forecast.outcome(options.divert)
   var text = report.describe_outcome(forecast, outcome)
