@@ -4,6 +4,7 @@ import random { Rng }
 import ./average { Average }
 import ./buyer { Band, Rule, Terms }
 import ./diversion { suggest }
+import ./expected { Releases }
 import ./farms { hour, now, simple_terms }
 import ./forecast { Forecast, Records }
 import ./milk { Collection, Cow, Litres, Milking, Sample }
@@ -113,32 +114,53 @@ fn model_history(records: Records, cow: Cow) -> List<Milking> {
     .sorted_by(milking => milking.time)
 }
 
-fn model_expected(records: Records, due: Moment?) -> List<Milking> {
-  time = due else return []
-  names.filter_map(cow => {
-    history = model_history(records, cow)
-    last = try history.last()
-    if last.time < now - 24h { return none }
+// Her rate times `ahead`, in tenths of a litre.
+fn model_tenths(history: [Milking], ahead: Duration) -> Int {
+  span = history[history.size - 1].time - history[0].time
+  (counted, period) = if span < 6h { (history[..], 12h) } else { (history[1..], span) }
+  millilitres = counted.sum(milking => milking.litres.units)
+  millilitres.mul_div(ahead.seconds(), 100 * period.seconds(), :half_up)
+    else panic("the model's farms are small")
+}
 
-    span = last.time - history[0].time
-    (counted, period) = if span < 6h { (history[..], 12h) } else { (history[1..], span) }
-    millilitres = counted.sum(milking => milking.litres.units)
-    tenths = millilitres.mul_div((time - now).seconds(), 100 * period.seconds(), :half_up)
-      else panic("the model's farms are small")
-    if tenths == 0 { return none }
-    Milking { cow, time, litres: Litres.units(100 * tenths), withhold: last.withhold }
-  })
+fn model_expected(records: Records, due: Moment?, releases: Releases) -> List<Milking> {
+  time = due else return []
+  var expected = List<Milking>()
+  for cow in names {
+    history = model_history(records, cow)
+    last = history.last() else continue
+    if last.time < now - 24h { continue }
+
+    total = model_tenths(history, time - now)
+    var marked = if last.withhold { total } else { 0 }
+    if last.withhold and releases.get(cow) is some(release) and release < time {
+      marked -= model_tenths(history, if release < now { time - now } else { time - release })
+    }
+
+    for (tenths, withhold) in [(marked, true), (total - marked, false)] {
+      if tenths == 0 { continue }
+      expected.push(Milking { cow, time, litres: Litres.units(100 * tenths), withhold })
+    }
+  }
+
+  expected
 }
 
 // The band is 3 if none is met, and `rolling` is empty if the tank is.
 data ModelTank { kept: Int, diverted: Int, rolling: List<Int>, band: Int }
 
-fn model_tank(records: Records, rules: [Rule], due: Moment?, cows: [Cow]) -> ModelTank {
+fn model_tank(
+  records: Records,
+  rules: [Rule],
+  due: Moment?,
+  releases: Releases,
+  cows: [Cow],
+) -> ModelTank {
   milked = records.milkings.filter(milking => {
     milking.time <= now and records.collections.all(collection => collection.time < milking.time)
   })
 
-  all = milked + model_expected(records, due)
+  all = milked + model_expected(records, due, releases)
   in_tank = all.filter(milking => {
     is_too_late = due is not none and milking.time <= now
     not milking.withhold and (is_too_late or not cows.has(milking.cow))
@@ -242,18 +264,48 @@ fn planning_records(edit rng: Rng) -> Records {
   records
 }
 
-// Returns how many diversions were suggested.
-fn compare_with_model(seed: u64, is_plan: Bool = false) -> Size {
+// Treats about half the cows, and releases most, treated or not. The times go from long before the
+// forecast to long after the collection, and many are at one of those, or a second to either side.
+fn treat_and_release(edit rng: Rng, edit records: Records, due: Moment) -> Releases {
+  var releases = Releases()
+  for cow in names {
+    if rng.below(2) == 0 {
+      for edit milking in records.milkings {
+        if milking.cow == cow and milking.time > hour(60) { milking.withhold = true }
+      }
+    }
+
+    between = now + 1s * rng.below((due - now).seconds())
+    time = [hour(-500), hour(66), now, between, between, between, due, hour(900)][rng.below(8)]
+    if rng.below(5) > 0 { releases[cow] = time + 1s * (rng.below(3) - 1) }
+  }
+
+  releases
+}
+
+// Returns how many diversions were suggested. With releases, it counts just those that have a cow
+// whose milk is partly released.
+fn compare_with_model(seed: u64, is_plan: Bool = false, has_releases: Bool = false) -> Size {
   var rng = random.new(seed)
-  records = if is_plan { planning_records(edit rng) } else { random_records(edit rng) }
+  var records = if is_plan { planning_records(edit rng) } else { random_records(edit rng) }
   due: Moment? = if is_plan { now + [2m, 5h, 24h, 168h][rng.below(4)] } else { none }
+  var releases = Releases()
+  if has_releases and due is some(time) {
+    releases = treat_and_release(edit rng, edit records, time)
+  }
+
   rules = [random_rule(edit rng), random_rule(edit rng), random_rule(edit rng)]
   averaging = ByMeasure { fat: rules[0], protein: rules[1], cells: rules[2] }
-  forecast =
-    Forecast(records, Terms { averaging, bands: copy bands[..] }, now, next_collection: due)
-  expect forecast.expected == model_expected(records, due)
+  terms = Terms { averaging, bands: copy bands[..] }
+  forecast = Forecast(records, terms, now, next_collection: due, releases: releases)
+  expect forecast.expected == model_expected(records, due, releases)
 
-  likely = model_tank(records, rules, due, [])
+  // A release changes neither what was milked nor the total that's expected.
+  unreleased = Forecast(records, terms, now, next_collection: due)
+  expect forecast.outcome().milked == unreleased.outcome().milked
+  expect forecast.expected.sum(each => each.litres) == unreleased.expected.sum(each => each.litres)
+
+  likely = model_tank(records, rules, due, releases, [])
   expect real_tank(forecast, []) == likely
   expect forecast.warnings
     == model_warnings(records) + if is_plan { model_plan_warnings(records) } else { [] }
@@ -269,7 +321,7 @@ fn compare_with_model(seed: u64, is_plan: Bool = false) -> Size {
       .filter(at => ((bits >> at) & 1) == 1)
       .map(at => sampled[at])
     if cows.size > max_cows { continue }
-    tank = model_tank(records, rules, due, cows)
+    tank = model_tank(records, rules, due, releases, cows)
     costs.get_or_insert(tank.band, []).push((cows.size, tank.diverted))
   }
 
@@ -278,7 +330,7 @@ fn compare_with_model(seed: u64, is_plan: Bool = false) -> Size {
 
   var suggested = List<(Int, (Int, Int))>()
   for diversion in advice.diversions {
-    tank = model_tank(records, rules, due, diversion.cows)
+    tank = model_tank(records, rules, due, releases, diversion.cows)
     expect tank == real_tank(forecast, diversion.cows)
     expect tank.band == diversion.band < likely.band
     expect diversion.cows.all(cow => sampled.has(cow))
@@ -292,7 +344,10 @@ fn compare_with_model(seed: u64, is_plan: Bool = false) -> Size {
     expect suggested.any(((reached, spent)) => reached <= band and spent <= cost)
   }
 
-  advice.diversions.size
+  advice.diversions.count(diversion => {
+    not has_releases
+      or diversion.cows.any(cow => forecast.expected.count(milking => milking.cow == cow) == 2)
+  })
 }
 
 test "a generated farm gets the model's forecast, and the cheapest lists" (seed: u64) {
@@ -313,6 +368,19 @@ test "so it is for 4,000 fixed plans, hundreds of which need a diversion" {
   var diversions = 0
   for seed in 0..4000 { diversions += compare_with_model(u64(seed), is_plan: true) }
   expect diversions > 300
+}
+
+test "a generated plan with releases is the model's, and has the cheapest lists" (seed: u64) {
+  _ = compare_with_model(seed, is_plan: true, has_releases: true)
+}
+
+test "so it is for 4,000 fixed ones, over 50 of whose lists have a partly released cow" {
+  var diversions = 0
+  for seed in 0..4000 {
+    diversions += compare_with_model(u64(seed), is_plan: true, has_releases: true)
+  }
+
+  expect diversions > 50
 }
 
 // Shorter names come first, so these aren't in the order of a dictionary.
