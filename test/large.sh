@@ -65,6 +65,13 @@ forecast --next-collection 2027-01-05T00:00:00Z
 expect_text 'To reach Premium, divert 5 cows from now on (1050 L):'
 forecast --next-collection 2027-01-05T00:00:00Z $(awk '$3 == "L" { print "--divert", $1 }' out)
 expect_text 'Likely band: Premium'
+
+# Every cow is released for the last day. Only cow 7's milk was marked, and the list still holds.
+releases=$(awk 'BEGIN { for (cow = 1; cow <= 5000; cow++) print "--release", cow "=2027-01-04T00:00:00Z" }')
+forecast --next-collection 2027-01-05T00:00:00Z $releases
+expect_text 'Expected 1050000 L: 1049820 L in the tank and 180 L diverted, of which 180 L is marked'
+forecast --next-collection 2027-01-05T00:00:00Z $releases $(awk '$3 == "L" { print "--divert", $1 }' out)
+expect_text 'Likely band: Premium'
 mv strict.json terms.json
 
 # No list can raise both fat and protein. The search can't tell, so it has to stop and say so.
@@ -88,3 +95,5 @@ forecast
 # Her rate comes from all of those milkings, and her latest is marked.
 forecast --next-collection 2026-12-30T00:00:00Z
 expect_text 'Expected 86400 L: 0 L in the tank and 86400 L diverted'
+forecast --next-collection 2026-12-30T00:00:00Z --release 1=2026-12-29T18:00:00Z
+expect_text 'Expected 86400 L: 21600 L in the tank and 64800 L diverted'
