@@ -28,7 +28,8 @@ pub fn expected_milkings(
   require now < collection
   proved require has_distinct_milkings(recent)
   claim succeeds == are_within_limit(recent, now, collection)
-  claim if succeeds { is_expected_from(result, recent, now, collection) }
+  claim if succeeds { is_expected_from(result, recent, now, collection, releases) }
+  claim if succeeds { has_each_total(result, recent, now, collection) }
 
   by_cow = recent.group_by(milking => milking.cow)
   cows = by_cow.keys().sorted_by(cow => cow_order(cow))
@@ -37,14 +38,20 @@ pub fn expected_milkings(
 
   var expected = List<Milking>()
   for at, cow in cows {
-    invariant expected.all_distinct(milking => milking.cow)
+    invariant expected.all_distinct(milking => (milking.cow, milking.withhold))
     invariant every milking in expected { cows[..at].has(milking.cow) }
-    invariant every milking in expected {
-      is_her_milk(milking, milkings_of(milking.cow, recent), now, collection)
+    invariant every milking in expected { is_her_milk(milking, recent, now, collection, releases) }
+    invariant every other: Cow {
+      total_of(other, expected)
+        == if cows[..at].has(other) {
+          expected_millilitres(milkings_of(other, recent), now, collection)
+        } else {
+          0
+        }
     }
 
     invariant every done in cows[..at] {
-      is_covered(done, expected, recent, now, collection)
+      is_covered(done, expected, recent, now, collection, releases)
         and expected_millilitres(milkings_of(done, recent), now, collection) <= 1_000_000_000
     }
 
@@ -73,6 +80,9 @@ pub fn expected_milkings(
 // The part of her expected milk that comes after her release, if she has one.
 fn released_volume(own: [Milking], now: Moment, collection: Moment, release: Moment?) -> Volume {
   require own.size > 0, now < collection
+  proved require own.all_distinct(milking => milking.time)
+  claim result.units == released_millilitres(own, now, collection, release)
+  claim result.units <= expected_millilitres(own, now, collection)
 
   start = max(now, release else collection)
   if start >= collection { return 0 }
@@ -138,19 +148,20 @@ fn latest(own: [Milking]) -> read Milking {
   own.max_by(milking => milking.time) else panic("she has a recent milking")
 }
 
-// Whether `expected` has one milking for each cow that will give over 0 litres, with the right
-// volume and mark, and no others.
+// Whether `expected` has one milking for each cow's marked milk and one for her unmarked milk,
+// wherever that's over 0 litres, with the right volume, and no others.
 pub spec fn is_expected_from(
   expected: [Milking],
   recent: [Milking],
   now: Moment,
   collection: Moment,
+  releases: Releases,
 ) -> Bool {
-  expected.all_distinct(milking => milking.cow)
-    and (every milking in expected {
-      is_her_milk(milking, milkings_of(milking.cow, recent), now, collection)
-    })
-    and every milked in recent { is_covered(milked.cow, expected, recent, now, collection) }
+  expected.all_distinct(milking => (milking.cow, milking.withhold))
+    and (every milking in expected { is_her_milk(milking, recent, now, collection, releases) })
+    and every milked in recent {
+      is_covered(milked.cow, expected, recent, now, collection, releases)
+    }
 }
 
 spec fn is_covered(
@@ -159,16 +170,70 @@ spec fn is_covered(
   recent: [Milking],
   now: Moment,
   collection: Moment,
+  releases: Releases,
 ) -> Bool {
-  expected_millilitres(milkings_of(cow, recent), now, collection) == 0
-    or any milking in expected { milking.cow == cow }
+  own = milkings_of(cow, recent)
+  unmarked = unmarked_millilitres(own, now, collection, releases.get(cow))
+  (unmarked == 0 or any milking in expected { milking.cow == cow and not milking.withhold })
+    and (unmarked == expected_millilitres(own, now, collection)
+      or any milking in expected { milking.cow == cow and milking.withhold })
 }
 
-spec fn is_her_milk(expected: Milking, own: [Milking], now: Moment, collection: Moment) -> Bool {
+spec fn is_her_milk(
+  expected: Milking,
+  recent: [Milking],
+  now: Moment,
+  collection: Moment,
+  releases: Releases,
+) -> Bool {
+  own = milkings_of(expected.cow, recent)
+  unmarked = unmarked_millilitres(own, now, collection, releases.get(expected.cow))
+  marked = expected_millilitres(own, now, collection) - unmarked
   expected.time == collection
     and expected.litres > 0
-    and expected.litres.units == expected_millilitres(own, now, collection)
-    and expected.withhold == ends_marked(own)
+    and expected.litres.units == if expected.withhold { marked } else { unmarked }
+}
+
+// Whether each cow's expected milk adds up to a total that her milkings alone decide.
+pub spec fn has_each_total(
+  expected: [Milking],
+  recent: [Milking],
+  now: Moment,
+  collection: Moment,
+) -> Bool {
+  every cow: Cow {
+    total_of(cow, expected) == expected_millilitres(milkings_of(cow, recent), now, collection)
+  }
+}
+
+spec fn total_of(cow: Cow, milkings: [Milking]) -> Int {
+  milkings.sum(milking => if milking.cow == cow { milking.litres.units } else { 0 })
+}
+
+pub spec fn unmarked_millilitres(
+  own: [Milking],
+  now: Moment,
+  collection: Moment,
+  release: Moment?,
+) -> Int {
+  if ends_marked(own) {
+    released_millilitres(own, now, collection, release)
+  } else {
+    expected_millilitres(own, now, collection)
+  }
+}
+
+spec fn released_millilitres(
+  own: [Milking],
+  now: Moment,
+  collection: Moment,
+  release: Moment?,
+) -> Int {
+  match release {
+    some(time) if time <= now => millilitres_in(collection - now, own, now)
+    some(time) if time < collection => millilitres_in(collection - time, own, now)
+    else => 0
+  }
 }
 
 pub spec fn are_within_limit(recent: [Milking], now: Moment, collection: Moment) -> Bool {

@@ -2,8 +2,8 @@
 import ./average { Average, Portion, is_rounded }
 import ./buyer { Terms }
 import ./expected {
-  Releases, TooMuchMilk, are_within_limit, ends_marked, expected_milkings, expected_millilitres,
-  is_expected_from, is_recent, milkings_of, recent_milkings,
+  Releases, TooMuchMilk, are_within_limit, ends_marked, expected_milkings, has_each_total,
+  unmarked_millilitres, is_expected_from, is_recent, milkings_of, recent_milkings,
 }
 import ./grading { Grade, Grading, follows_terms, has_distinct_times, has_latest_results, is_grade }
 import ./herd { Freshness, Herd, NoEvidence, can_be_estimated, estimate_herd, is_estimated_from }
@@ -70,9 +70,24 @@ pub fn Forecast.new(
   claim if succeeds { result.now == now and result.milkings == uncollected }
   claim if succeeds { result.next_collection == next_collection }
 
-  // A plan expects of each cow what her own recent milkings call for.
+  // A plan expects of each cow what her own recent milkings and her release call for.
   claim if succeeds and next_collection is some(due) {
-    is_expected_from(result.expected, lately, now, due)
+    is_expected_from(result.expected, lately, now, due, releases)
+  }
+
+  // No release adds milk or loses any.
+  claim if succeeds and next_collection is some(due) {
+    has_each_total(result.expected, lately, now, due)
+  }
+
+  // None of a treated cow's expected milk is let into the tank, unless she herself is released in
+  // time for the collection.
+  claim if succeeds and next_collection is some(due) {
+    every milking in result.expected {
+      if ends_marked(milkings_of(milking.cow, lately)) and not milking.withhold {
+        releases.get(milking.cow) is some(release) and release < due
+      }
+    }
   }
 
   // Each measure is averaged by the buyer's rule for it, over its own latest results up to `now`.
@@ -103,7 +118,7 @@ pub fn Forecast.new(
         milking.withhold or can_be_estimated(milking.cow, past_samples, past_collections)
       })
       and if next_collection is some(due) {
-        can_be_planned(lately, past_samples, past_collections, now, due)
+        can_be_planned(lately, past_samples, past_collections, now, due, releases)
       })
 
   var recent = List<Milking>(), expected = List<Milking>()
@@ -126,9 +141,10 @@ pub fn Forecast.new(
 
   prove recent == lately
   prove if next_collection is some(due) {
-    can_be_planned(lately, past_samples, past_collections, now, due) == every milking in expected {
-      milking.withhold or can_be_estimated(milking.cow, past_samples, past_collections)
-    }
+    can_be_planned(lately, past_samples, past_collections, now, due, releases)
+      == every milking in expected {
+        milking.withhold or can_be_estimated(milking.cow, past_samples, past_collections)
+      }
   }
 
   cows = unmarked_cows(milkings) + unmarked_cows(expected)
@@ -173,14 +189,14 @@ spec fn can_be_planned(
   collections: [Collection],
   now: Moment,
   due: Moment,
+  releases: Releases,
 ) -> Bool {
   0s < due - now <= 168h
     and has_distinct_milkings(recent)
     and are_within_limit(recent, now, due)
     and every milking in recent {
       own = milkings_of(milking.cow, recent)
-      expected_millilitres(own, now, due) == 0
-        or ends_marked(own)
+      unmarked_millilitres(own, now, due, releases.get(milking.cow)) == 0
         or can_be_estimated(milking.cow, samples, collections)
     }
 }
