@@ -58,16 +58,38 @@ A file that's cut off in its last number is believed: the demo with 26 for 265 s
 
 The collection can be up to 7 days ahead. Each cow is expected to go on at her rate of the last 72
 hours, so the file needs those milkings too, even if they've been collected. If her latest milking is
-marked, so is all her expected milk. A diversion takes only expected milk, so plan early: just after a
-collection, a list can do the most.
+marked, so is all her expected milk, unless you release her. A diversion takes only expected milk, so
+plan early: just after a collection, a list can do the most.
 
 - Real yields vary, so a list that only just reaches its band may miss it.
 - A gap in a cow's records lowers her rate.
-- The start or end of a treatment isn't foreseen.
+- The start of a treatment isn't foreseen, and its end is only known if you give it with `--release`.
 
 Without `--next-collection`, the report grades only what has been milked, and a diversion takes all of
 a cow's milk since the last collection. That shows what would have helped, but milk that's mixed can't
 be taken out, so don't follow those lists from now on.
+
+## When a cow's withholding ends
+
+If you know when that is, give `--release COW=TIME`, once for each such cow. It needs
+`--next-collection`. Add `--release Geertje=2027-01-07T11:00:00+01:00` to the plan above, and 15.7 L
+of her 20.9 L is in the tank, so diverting Bertha is no longer enough:
+
+    Expected 271.1 L: 265.9 L in the tank and 5.2 L diverted, of which 5.2 L is marked for withholding
+
+    To reach Standard, divert 2 cows from now on (41.4 L):
+    Cow        Milk   Fat  Protein  Cells
+    Bertha   25.7 L  4.31     3.49   1850
+    Geertje  15.7 L  4.60     3.62   2400
+    That leaves 458.8 L in the tank, with rolling fat 4.39, protein 3.53, cells 238.
+
+What's released is her rate times the time from TIME to the collection. The rest stays marked. TIME
+may be before the forecast's, and then all her expected milk is released. Keep the same `--release`
+when you try a list with `--divert`.
+
+- A milking that's marked in the file stays out of the tank, even if it's from after TIME.
+- TIME is believed, with no warning. So drop an old `--release` if she's treated again, or the plan
+  will count her milk as in the tank.
 
 ## Warnings
 
@@ -119,11 +141,16 @@ pub fn print_advice(records: Records, terms: Terms, collection: Moment) {
 }
 ```
 
+To release cows, also pass `releases: Map.of_pairs([("Geertje", time)])`. That's a `Releases`, which
+maps each cow to her time. Unlike the command, the library ignores a release without a plan, or for a
+name that nothing is expected of, so check the names yourself.
+
 `forecast.herd` has each cow's estimates, and says which are stale. `forecast.expected` has her
-expected milk, as one milking at the time of the collection. `forecast.outcome(cows)` recalculates the
-tank with any cows that you choose diverted. Its `tank` is the whole tank at collection, and `milked`
-and `expected` are the report's two lines of volumes. Besides `Repeated` and `NoEvidence`, a plan can
-fail with `CollectionOutOfRange` or `TooMuchMilk`.
+expected milk, as one milking at the time of the collection. If only part of it is released, she has
+two: the marked part, and then the released one. `forecast.outcome(cows)` recalculates the tank with
+any cows that you choose diverted. Its `tank` is the whole tank at collection, and `milked` and
+`expected` are the report's two lines of volumes. Besides `Repeated` and `NoEvidence`, a plan can fail
+with `CollectionOutOfRange` or `TooMuchMilk`.
 
 `forecast.warnings` has the report's warnings, in the same order. Each is a `Warning`:
 `:missed_mark(milking)`, `:late_result(measure, collections)`, `:unknown_cow(cow)`, or in a plan,
@@ -136,8 +163,11 @@ fail with `CollectionOutOfRange` or `TooMuchMilk`.
 - The tank and the diverted milk add up exactly, both for what was milked since the last collection
   and for what's expected.
 - In a plan, unmarked milk that has been milked stays in the tank, whoever is diverted.
-- Each cow's expected milk has exactly the volume and mark that the rules in NOTES.md give for her own
-  milkings. No cow with over 0 L is left out, and none is counted twice.
+- Each cow's marked and unmarked expected milk have exactly the volumes that the rules in NOTES.md
+  give for her own milkings and her release. No part with over 0 L is left out, or counted twice.
+- A release changes neither the milkings since the last collection nor any cow's expected total.
+- If a cow's latest recent milking is marked, none of her expected milk is in the tank, unless she's
+  released before the collection.
 - A cow's estimate of a measure comes from her own latest sample that has it, up to the time of the
   forecast. Of two from one moment, the worse counts. It's marked as stale exactly when it's older
   than the caller's limit. With no such sample, the latest tank result stands in, marked as that.
@@ -148,9 +178,9 @@ fail with `CollectionOutOfRange` or `TooMuchMilk`.
   passed over, so a result that's still to come from the lab can change the band.
 - The band that's reported is the best one whose limits the rolling averages all meet.
 - A suggested diversion's band is that of the tank recalculated without those cows' milk, or in a
-  plan, without just their expected milk. That tank isn't empty and meets the band's limit on every
-  measure, and the band is better than the likely one. The search can't propose a list that the
-  recalculation would reject.
+  plan, without just their expected milk. It has the other cows' released milk. That tank isn't empty
+  and meets the band's limit on every measure, and the band is better than the likely one. The search
+  can't propose a list that the recalculation would reject.
 - A list is within the caller's limit and has no cow twice. Each of its cows has milk in the tank, or
   in a plan, unmarked milk to come. She has a sample of at least one measure, though maybe not the one
   that she's diverted for. No band gets two lists.
@@ -170,9 +200,10 @@ on suggestions would hold if nothing were ever suggested.
   the search says that it was cut short. A band may go without if a better band's list costs no more.
   That's compared with trying every list, on thousands of small farms, including ones with extreme
   values, limits that are only just met, and many bands that ask for different things. Plans are
-  compared in the same way, on ordinary and extreme farms.
-- Reading the files and the options, including the mark for withholding and the names that `--divert`
-  accepts.
+  compared in the same way, on ordinary and extreme farms, and with releases on ordinary ones.
+- Reading the files and the options, including the mark for withholding, the names that `--divert`
+  accepts, and how `--release` is read and refused.
+- The order of `forecast.expected`.
 - The report, including that it lists each stale estimate and stand-in, its count of later
   records, and that it prints each warning and still exits with 0.
 

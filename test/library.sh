@@ -10,7 +10,7 @@ stet add "$project" farm/tankbands
 cp "$project"/demo/* src/
 
 cat > src/main.stet <<'END'
-import farm/tankbands { Forecast, Records, Releases, Warning, suggest }
+import farm/tankbands { Forecast, Records, Warning, suggest }
 import time
 
 const milkings: [u8] = embed "milkings.csv"
@@ -51,8 +51,9 @@ fn main() {
     Console.print("plan {terms.bands[diversion.band].name}: {diversion.cows.join(", ")}, {litres}")
   }
 
-  releases: Releases = Map.of_pairs([("Geertje", now + 6h)])
-  released = Forecast(records, terms, now, next_collection: now + 24h, releases: releases)
+  released = Forecast(
+    records, terms, now, next_collection: now + 24h, releases: Map.of_pairs([("Geertje", now + 6h)]),
+  )
   for diversion in suggest(released).diversions {
     marked = diversion.outcome.expected.withheld
     Console.print("plan with a release: {diversion.cows.join(", ")}, {marked} marked")
