@@ -158,49 +158,58 @@ with `CollectionOutOfRange` or `TooMuchMilk`.
 
 ## How sure it is
 
-**Proved,** for every call of the library that returns:
+**Proved,** for every call of the library that returns.
+
+The milk:
 - No tank holds milk that's marked for withholding, whether it's milked or expected.
+- If a cow's latest recent milking is marked, none of her expected milk is in the tank, unless she's
+  released before the collection.
 - The tank and the diverted milk add up exactly, both for what was milked since the last collection
   and for what's expected.
 - In a plan, unmarked milk that has been milked stays in the tank, whoever is diverted.
-- Each cow's marked and unmarked expected milk have exactly the volumes that the rules in NOTES.md
-  give for her own milkings and her release. No part with over 0 L is left out, or counted twice.
+- Each cow's expected milk, and how much of it is marked, are exactly what the rules in NOTES.md give.
 - A release changes neither the milkings since the last collection nor any cow's expected total.
-- If a cow's latest recent milking is marked, none of her expected milk is in the tank, unless she's
-  released before the collection.
+
+The band:
 - A cow's estimate of a measure comes from her own latest sample that has it, up to the time of the
   forecast. Of two from one moment, the worse counts. It's marked as stale exactly when it's older
   than the caller's limit. With no such sample, the latest tank result stands in, marked as that.
 - The tank's estimate is the mean, by volume, of the cows' estimates for the milk that's in it.
-- Each rolling average is the buyer's kind of average for that measure, exact and correctly rounded,
-  of the next tank and that measure's latest results up to the time of the forecast. It has as many
-  as the buyer's rule asks for, or else all that there are. A collection with a blank result is
-  passed over, so a result that's still to come from the lab can change the band.
+- Each rolling average follows the buyer's rule for that measure, and is correctly rounded. It covers
+  the next tank and the latest results: as many as the rule asks for, or else all that there are. A
+  blank result is passed over, so one that's still to come from the lab can change the band.
 - The band that's reported is the best one whose limits the rolling averages all meet.
-- A suggested diversion's band is that of the tank recalculated without those cows' milk, or in a
-  plan, without just their expected milk. It has the other cows' released milk. That tank isn't empty
-  and meets the band's limit on every measure, and the band is better than the likely one. The search
-  can't propose a list that the recalculation would reject.
-- A list is within the caller's limit and has no cow twice. Each of its cows has milk in the tank, or
-  in a plan, unmarked milk to come. She has a sample of at least one measure, though maybe not the one
-  that she's diverted for. No band gets two lists.
-- `Forecast` refuses records exactly when a past collection or an uncollected milking is repeated, or
-  when an uncollected, unmarked milking, even of 0 litres, has a measure that neither a sample nor a
-  tank result gives. A plan is also refused exactly when its collection is out of range, a milking
-  that a rate goes by is repeated, a cow would give over a million litres, or unmarked expected milk
-  has such a measure.
+
+The lists:
+- Recalculated with a list's cows diverted, the tank isn't empty and reaches the stated band on every
+  measure. That band is better than the likely one. In a plan, only their expected milk is diverted,
+  and other cows' released milk counts as in the tank.
+- A list is within the caller's limit and has no cow twice. No band gets two lists.
+- Each cow on a list has unmarked milk to divert. She has a sample of at least one measure, though
+  maybe not the one that she's diverted for.
+
+Refusals and warnings:
+- `Forecast` refuses records for these reasons, and no others:
+  - A past collection is repeated, or a milking since the last collection is.
+  - A cow has an unmarked milking since then, even of 0 litres, or unmarked expected milk, and neither
+    a sample nor a tank result gives one of her measures.
+  - In a plan, the collection is out of range, a milking that a rate goes by is repeated, or a cow
+    would give over a million litres.
 - A forecast has every warning that the rules in NOTES.md call for, once and in order, and no other,
   whatever the order of the records. All of the above holds whether there are warnings or not.
 
-The proofs start at `Records` and `Terms`, and end at the `Forecast`, `Outcome` and `Advice`. Those
-on suggestions would hold if nothing were ever suggested.
+The proofs take your records and releases as true. They can't tell whether a cow is really being
+treated: after a missed mark or an old release, her milk counts as in the tank, often with no warning.
+And a list is proved to reach its band for the estimated tank. The real one differs if a sample is
+old, yields change or the file lacks the latest milkings.
 
 **Only tested:**
-- That a list is found whenever there is one, with the fewest cows and then the least milk, or else
-  the search says that it was cut short. A band may go without if a better band's list costs no more.
-  That's compared with trying every list, on thousands of small farms, including ones with extreme
-  values, limits that are only just met, and many bands that ask for different things. Plans are
-  compared in the same way, on ordinary and extreme farms, and with releases on ordinary ones.
+- That a list is found whenever there is one, unless the search says that it was cut short. So "No
+  list … reaches" isn't proved. Nor is it that a list has the fewest cows, and then the least milk.
+  A band may get no list if a better band's list costs no more. The search is compared with trying
+  every list, on thousands of small farms and plans. They include extreme values, limits that are only
+  just met and bands that ask for different things. Releases are compared on ordinary farms only.
+- Which reason a refusal gives, and the cow or time that it names.
 - Reading the files and the options, including the mark for withholding, the names that `--divert`
   accepts, and how `--release` is read and refused.
 - The order of `forecast.expected`.
@@ -210,9 +219,7 @@ on suggestions would hold if nothing were ever suggested.
 **Checked as it runs:** the proofs don't rule out every crash. Some sums, indexes and lookups are
 still checked at run time, so a bug there would stop the program and not give a wrong answer.
 
-None of this can say how well an old sample describes today's milk.
-
 A million milkings from 5,000 cows take about a second and 200 MB, or 300 MB for a plan if they're
 all from the last 72 hours. The search for long lists in a large herd can run out of steps, and the
 report then says so. So can a search for five cows, if dozens have the very same milk, and with a
-geometric mean of 600 collections that can take 20 seconds.
+geometric mean of 600 collections that can take half a minute.
