@@ -63,3 +63,53 @@ otherwise, each starts from README.md's plan on the demo, and the report gives n
    1150 cells and 45 at 1100, and a limit of 1127 on the tank alone. It's cut short in under a second,
    or in 32 s if fat and protein are geometric means of 600 collections. No real farm is likely to
    meet this.
+
+## 2027-01-09, again, at aec1df3
+
+One small bug was found, in the order of names. No volume, band or list broke the written rules.
+
+### What was tried
+This looked where the review above didn't.
+- Long lists: on 500 farms of 14 cows, lists of 2 to 13 cows were the best of all possible lists.
+- 3,240 plans for lifelike herds of 60 to 1,000, with limits close to their averages. No search for
+  5 or 10 cows was cut short. For 20 cows, 13 of 480 were, and said so. None took half a second.
+- About 100 more odd inputs: the limits of the numeric options, years 0 and 9999, thousands
+  separators, repeated columns and keys, stray quotes, and control characters in names. Also input
+  from pipes, and a full disk. None made it panic.
+- The library, with records and terms built by hand, extreme times, and each of its four errors.
+- A farmer's next day: following a list, and then planning again.
+
+### Bug: a name with an accent is listed as if it were longer
+- **Input:** README.md's plan on the demo, with Ida renamed `Zoë` and Els renamed `Elsa`. The ë is
+  one character, U+00EB.
+- **Right answer:** "Cows to sample" has Zoë before Elsa, since NOTES.md puts shorter names first.
+- **What it did:** Elsa comes first, though spelled `Zoe` she comes before Elsa. Warnings about the
+  two names are in the same wrong order.
+
+### For the owner to decide
+These are new, and follow the written rules. The worst come first. Each starts from README.md's plan
+on the demo, and the report gives no warning.
+
+1. **Following a list can make the next plan too hopeful.** The only way to record diverted milk is
+   to mark it, and a plan takes that mark for a treatment that goes on. Repeat the 18 milkings for
+   7 January, with Bertha's marked, and add the collection
+   `2027-01-08T05:00:00+01:00,459,4.41,3.53,280`. A plan from then to the 9th says Standard, and never
+   names Bertha. But it counts on her staying out: put her back with `--release`, and it's Reduced.
+   Should the report name the cows that it expects to be kept out?
+2. **A visit that almost fails counts as a whole milking.** Add
+   `Bertha,2027-01-07T04:50:00+01:00,0.1,no`. Her expected milk falls from 25.7 L to 12.7 L, and the
+   report says Standard with no list. With 0 L, it says Reduced and to divert her. A longer history
+   would soften that, but not this: `Geertje,2027-01-06T18:15:00+01:00,0.1,no`, four minutes after a
+   marked milking, puts all her expected milk in the tank. Should a tiny yield be a failed visit?
+3. **Copies of a record count twice if their times differ at all,** as when two exports are joined.
+   Repeat the milkings 20 seconds later: 508.2 L is milked, and 825.1 L is expected for 271.1 L.
+   Repeat the last collection a minute later, and the list for Standard is lost. Should records that
+   are so close get a warning?
+4. **One wrong date can give a better band.** Type 2026 for 2027 in Bertha's latest sample, or in the
+   last collection, and it says Standard with no list. Date that collection at 19:00 for 05:00, and
+   Bertha and Dirkje are said to reach Premium, with 186, where they give 231. Results are never too
+   old, either: with just `2020-01-06T05:00:00+01:00,251,4.40,3.51,65`, it says Premium. Should the
+   report give the dates of the results that it averages?
+5. **Two ditto marks swallow a record.** Give samples.csv a `note` column, and type a bare `"` in it
+   on both of Bertha's lines. That's valid CSV for one cell of two lines, so her 1850 is lost, and it
+   says Standard with no list. Should a line break in a cell get a warning?
