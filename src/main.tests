@@ -696,7 +696,6 @@ test "a release that frees nothing leaves the report as it is" with scenarios {
       "Geertje=2027-01-08T04:57:00+01:00",
       "Geertje=2027-01-08T05:00:00+01:00",
       "Geertje=2027-02-08T05:00:00+01:00",
-      "Anna=2027-01-07T17:00:00+01:00",
     )
     expect plan("--release {release}") == plan()
   })
@@ -801,5 +800,46 @@ test "a release leaves the warnings as they are" with scenarios {
     add_row("m.csv", unmarked_milking)
     released = plan("--release Geertje=2027-01-06T08:00:00+01:00")
     expect_warnings(released, [missed_mark, guessed_jet, stopped_kee])
+  })
+}
+
+const release_on_10_january = "--release Geertje=2027-01-10T17:00:00+01:00"
+
+const unmarked_anna =
+  "Anna has an unmarked milking at 2027-01-06T16:05:00Z (15.1 L), before her release."
+
+test "an unmarked milking before her release gets a warning, even once it's collected"
+    with scenarios {
+  warning = "Geertje has an unmarked milking at 2027-01-07T03:00:00Z (9 L), before her release."
+  with_demo(() => {
+    add_row("m.csv", "Geertje,2027-01-07T04:00:00+01:00,9,no")
+    result = plan(release_on_10_january)
+    expect_warnings(result, [warning])
+    expect_lines(result, [
+      "cells (1000/mL)   484",
+      "To reach Standard, divert 2 cows from now on (47.1 L):\n",
+      "Bertha   25.7 L",
+      "Geertje  21.4 L",
+    ])
+
+    add_row("c.csv", "2027-01-07T05:00:00+01:00,243.3,4.40,3.53,250")
+    expect_warnings(plan(release_on_10_january), [warning])
+  })
+}
+
+test "but not if it's at the very time of her release, or is a failed visit" with scenarios {
+  with_demo(() => {
+    add_row("m.csv", "Geertje,2027-01-07T04:00:00+01:00,9,no")
+    expect_warnings(plan("--release Geertje=2027-01-07T04:00:00+01:00"), [])
+
+    edit_file("m.csv", ",9,no", ",0,no")
+    expect_warnings(plan(release_on_10_january), [])
+  })
+}
+
+test "releasing a cow with no marks adds that warning, and changes nothing else" with scenarios {
+  with_demo(() => {
+    expect plan("--release Anna=2027-01-07T17:00:00+01:00")
+      == CommandResult { stdout: "{plan().stdout}\nCheck the records:\n{unmarked_anna}\n" }
   })
 }
