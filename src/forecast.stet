@@ -105,7 +105,19 @@ pub fn Forecast.new(
     are_in_order(result.warnings) and every warning: Warning {
       result.warnings.has(warning) == is_called_for(
         warning, uncollected, lately, records.milkings, past_samples, past_collections, freshness,
+        releases,
       )
+    }
+  }
+
+  // If a cow is to be withheld until the collection, a plan never counts on her milk in silence.
+  claim if succeeds and next_collection is some(due) {
+    every milking in result.expected {
+      if not milking.withhold and releases.get(milking.cow) is some(release) and release >= due {
+        any warning in result.warnings {
+          warning is :unmarked_before_release(named) and named.cow == milking.cow
+        }
+      }
     }
   }
 
@@ -155,7 +167,8 @@ pub fn Forecast.new(
     + (records.collections.size - collections.size)
 
   grading = Grading(terms, collections)
-  warnings = find_warnings(milkings, recent, records.milkings, samples, collections, age_limit)
+  warnings =
+    find_warnings(milkings, recent, records.milkings, samples, collections, age_limit, releases)
   Forecast {
     now,
     last_collection,

@@ -198,7 +198,7 @@ fn real_tank(forecast: Forecast, cows: [Cow]) -> ModelTank {
   }
 }
 
-fn model_warnings(records: Records, stale_days: Int = 42) -> List<Warning> {
+fn model_slip_warnings(records: Records, stale_days: Int) -> List<Warning> {
   milkings = records.milkings.filter(milking => milking.time <= now)
   collections = records.collections.filter(collection => collection.time <= now)
 
@@ -229,8 +229,36 @@ fn model_warnings(records: Records, stale_days: Int = 42) -> List<Warning> {
   expected
 }
 
-fn model_plan_warnings(records: Records) -> List<Warning> {
-  names.filter_map(cow => {
+// `cows` is every name that has a milking, in the report's order.
+fn model_warnings(
+  records: Records,
+  cows: [Cow],
+  due: Moment?,
+  releases: Releases,
+  stale_days: Int = 42,
+) -> List<Warning> {
+  var expected = List<Warning>()
+  if due is not none { expected += model_release_warnings(records, cows, releases) }
+  expected += model_slip_warnings(records, stale_days)
+  if due is not none { expected += model_rate_warnings(records, cows) }
+  expected
+}
+
+fn model_release_warnings(records: Records, cows: [Cow], releases: Releases) -> List<Warning> {
+  var expected = List<Warning>()
+  for cow in cows {
+    release = releases.get(cow) else continue
+    history = model_history(records, cow)
+    if history.last_where(milking => milking.time < release) is some(last) and not last.withhold {
+      expected.push(:unmarked_before_release(last))
+    }
+  }
+
+  expected
+}
+
+fn model_rate_warnings(records: Records, cows: [Cow]) -> List<Warning> {
+  cows.filter_map(cow => {
     history = model_history(records, cow)
     last = try history.last()
     if last.time < now - 24h { return Warning.stopped_milking(cow) }
@@ -307,8 +335,7 @@ fn compare_with_model(seed: u64, is_plan: Bool = false, has_releases: Bool = fal
 
   likely = model_tank(records, rules, due, releases, [])
   expect real_tank(forecast, []) == likely
-  expect forecast.warnings
-    == model_warnings(records) + if is_plan { model_plan_warnings(records) } else { [] }
+  expect forecast.warnings == model_warnings(records, names, due, releases)
 
   // Try every list of sampled cows, and keep the lowest cost of getting into each band.
   max_cows = rng.below(6)
@@ -424,12 +451,24 @@ fn careless_records(edit rng: Rng) -> Records {
   Records { milkings, samples, collections }
 }
 
-fn compare_warnings(seed: u64) -> List<Warning> {
+// Releases most cows, often at the very time of a milking, or a second or two to either side.
+fn careless_releases(edit rng: Rng) -> Releases {
+  var releases = Releases()
+  for cow in reverse awkward_names {
+    time = time_near(edit rng, [-9000, 0, 24, 36, 48, 72, 96, 9000][rng.below(8)])
+    if rng.below(4) > 0 { releases[cow] = time }
+  }
+
+  releases
+}
+
+fn compare_warnings(seed: u64, due: Moment? = none) -> List<Warning> {
   var rng = random.new(seed)
   records = careless_records(edit rng)
   stale_days = rng.below(4)
-  expected = model_warnings(records, stale_days)
-  expect Forecast(records, simple_terms, now, 24h * stale_days).warnings == expected
+  releases = careless_releases(edit rng)
+  expected = model_warnings(records, awkward_names, due, releases, stale_days)
+  expect Forecast(records, simple_terms, now, 24h * stale_days, due, releases).warnings == expected
   expected
 }
 
@@ -441,4 +480,14 @@ test "so do 3,000 fixed ones, with hundreds of each kind of warning" {
   expect given.count(warning => warning is :missed_mark(_)) > 300
   expect given.count(warning => warning is :late_result(_, _)) > 300
   expect given.count(warning => warning is :unknown_cow(_)) > 300
+}
+
+test "a careless farm's plan gets the model's warnings" (seed: u64) {
+  _ = compare_warnings(seed, due: now + 24h)
+}
+
+test "so do 3,000 fixed plans, with hundreds of each kind of warning about a release" {
+  var given = List<Warning>()
+  for seed in 0..3000 { given += compare_warnings(u64(seed), due: now + 24h) }
+  expect given.count(warning => warning is :unmarked_before_release(_)) > 300
 }

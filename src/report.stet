@@ -7,7 +7,7 @@ import ./diversion { Advice, Diversion }
 import ./forecast { Forecast, Outcome }
 import ./grading { Grade, Window }
 import ./herd { Estimate, Source }
-import ./milk { Cow, Litres, cow_order }
+import ./milk { Cow, Litres, Milking, cow_order }
 import ./quality { Hundredths, Level, Measure }
 import ./tank { Volumes }
 import ./warnings { Warning }
@@ -175,8 +175,8 @@ pub fn describe_warnings(forecast: Forecast) -> Text {
 
 fn describe_warning(warning: Warning) -> Text {
   match warning {
-    :missed_mark(milking) => "{milking.cow} has an unmarked milking at {timestamp(milking.time)} "
-      + "({litres(milking.litres)}), between marked ones."
+    :unmarked_before_release(milking) => "{describe_unmarked(milking)}, before her release."
+    :missed_mark(milking) => "{describe_unmarked(milking)}, between marked ones."
     :late_result(measure, count) => {
       span = if count == 1 { "collection" } else { "{count} collections" }
       "No {measure.name} result for the last {span}. If the lab is late, the band may change."
@@ -185,6 +185,10 @@ fn describe_warning(warning: Warning) -> Text {
     :stopped_milking(cow) => "{cow} has no milking in the last 24 hours, so no more is expected."
     :guessed_milk(cow) => "{cow} has under 6 hours of milkings, so her expected milk is a guess."
   }
+}
+
+fn describe_unmarked(milking: Milking) -> Text {
+  "{milking.cow} has an unmarked milking at {timestamp(milking.time)} ({litres(milking.litres)})"
 }
 
 pub fn timestamp(moment: Moment) -> Text { "{time.Timestamp.of(moment)}" }

@@ -1,11 +1,12 @@
 // Finds signs that the records may be misleading the forecast. The records can't say what really
 // happened, so nothing here corrects them or refuses them.
-import ./expected { basis_of, has_stopped, is_guessed, milkings_of }
+import ./expected { Releases, basis_of, has_stopped, is_guessed, milkings_of }
 import ./herd { Freshness }
 import ./milk { Collection, Cow, Milking, Sample, cow_order }
 import ./quality { Measure }
 
 pub type Warning =
+  | unmarked_before_release(Milking)                  // In a plan, her last before her release.
   | missed_mark(Milking)                              // An unmarked milking between marked ones.
   | late_result(measure: Measure, collections: Size)  // Those since the measure's latest result.
   | unknown_cow(Cow)                                  // A name with a fresh sample, but no milking.
@@ -24,12 +25,13 @@ pub fn find_warnings(
   past_samples: [Sample],
   past_collections: [Collection],
   freshness: Freshness,
+  releases: Releases,
 ) -> List<Warning> {
   proved require uncollected.all_distinct(milking => (milking.cow, milking.time))
   claim are_in_order(result)
   claim every warning: Warning {
     result.has(warning) == is_called_for(
-      warning, uncollected, recent, milkings, past_samples, past_collections, freshness,
+      warning, uncollected, recent, milkings, past_samples, past_collections, freshness, releases,
     )
   }
 
@@ -214,8 +216,10 @@ pub spec fn is_called_for(
   past_samples: [Sample],
   past_collections: [Collection],
   freshness: Freshness,
+  releases: Releases,
 ) -> Bool {
   match warning {
+    :unmarked_before_release(milking) => is_unmarked_before_release(milking, recent, releases)
     :missed_mark(milking) =>
       uncollected.has(milking) and is_missed_mark(milking, milkings, freshness.now)
     :late_result(measure, count) =>
@@ -235,6 +239,7 @@ pub spec fn are_in_order(warnings: [Warning]) -> Bool {
 
 spec fn comes_before(first: Warning, second: Warning) -> Bool {
   match (first, second) {
+    (:unmarked_before_release(a), :unmarked_before_release(b)) => is_listed_before(a.cow, b.cow)
     (:missed_mark(a), :missed_mark(b)) =>
       a.time < b.time or (a.time == b.time and is_listed_before(a.cow, b.cow))
     (:late_result(a, _), :late_result(b, _)) =>
@@ -248,14 +253,30 @@ spec fn comes_before(first: Warning, second: Warning) -> Bool {
 
 spec fn place_of(warning: Warning) -> Int {
   match warning {
-    :missed_mark(_) => 1
-    :late_result(_, _) => 2
-    :unknown_cow(_) => 3
-    :stopped_milking(_) | :guessed_milk(_) => 4
+    :unmarked_before_release(_) => 1
+    :missed_mark(_) => 2
+    :late_result(_, _) => 3
+    :unknown_cow(_) => 4
+    :stopped_milking(_) | :guessed_milk(_) => 5
   }
 }
 
 spec fn is_listed_before(a: Cow, b: Cow) -> Bool { a.size < b.size or (a.size == b.size and a < b) }
+
+// Whether this is her last recent milking before her release, and is unmarked.
+spec fn is_unmarked_before_release(
+  milking: Milking,
+  recent: [Milking],
+  releases: Releases,
+) -> Bool {
+  release = releases.get(milking.cow) else return false
+  recent.has(milking)
+    and not milking.withhold
+    and milking.time < release
+    and every other in recent {
+      other.cow != milking.cow or not (milking.time < other.time < release)
+    }
+}
 
 spec fn is_missed_mark(milking: Milking, milkings: [Milking], now: Moment) -> Bool {
   not milking.withhold
