@@ -64,9 +64,9 @@
 - A cow's name is matched exactly, apart from any kind of space around it in a file. So 012 isn't 12.
 - A sample whose name has no milking goes into no estimate. Unless it's stale, the name gets a warning,
   even if all the sample's results are blank. Any milking counts, even a marked or collected one.
-- Warnings end the report, even with `--divert` or an empty tank. Missed marks come first, by time and
-  then by cow, then late results for fat, protein and cells, and then unknown names, by cow.
-  The two kinds for planning come last, together by cow.
+- Warnings end the report, even with `--divert` or an empty tank. Those about releases come first, by
+  cow. Next are missed marks, by time and then by cow, then late results for fat, protein and cells,
+  and then unknown names, by cow. Those about a plan's rates come last, together by cow.
 - Cows are listed with shorter names first, and then by character code, so Jet is before bertha.
 - The report gives every time in UTC.
 
@@ -100,9 +100,11 @@
 - Nothing is released if the release is at or after the collection, or her expected milk isn't marked.
 - Released milk is unmarked expected milk, for estimates, lists and `--divert`. So with over 0 L of it,
   a plan is refused if neither a sample nor a tank result gives one of her measures.
-- A release changes no milking's mark, and no warning.
+- If her last recent milking before her release is unmarked, it gets a warning, even if it has been
+  collected or nothing is expected of her. One at the very time of the release isn't before it.
+- A release changes no milking's mark, and no other warning.
 - In `--release COW=TIME`, the name is all that comes before the last `=`, spaces included.
 - The command refuses a release without `--next-collection`, one that isn't a name and a time, a cow
   that's released twice, even for the same time, and a name that `--divert` would refuse.
-- The library takes one time for each cow. It ignores a release without a plan, or for a name that
-  nothing is expected of.
+- The library takes one time for each cow. It ignores a release without a plan, or for a name with
+  no recent milking.

@@ -111,9 +111,17 @@ A plan can add two more kinds:
 The guess is that Jet's milkings were 12 hours' milk. A cow with no milking in the last 72 hours gets
 neither warning, and nothing is expected of her.
 
-The warnings have limits. A mark that's missed at the start or end of a treatment can't be seen: there
-has to be a later marked milking, and one at most 48 hours earlier. And a cow that was lately dried
-off may be named, if her sample isn't stale yet and the file has none of her milkings.
+In a plan, a release is checked against that cow's milkings of the last 72 hours:
+
+    Geertje has an unmarked milking at 2027-01-07T03:00:00Z (9 L), before her release.
+
+That's her last milking before her TIME. If she was still being treated, her milk may be in the tank,
+or in a load that has been collected.
+
+The warnings have limits. A treated cow with no marks and no release gets no warning. Unless it's her
+last milking before a release, a mark that's missed at the start or end of a treatment can't be seen:
+there has to be a later marked milking, and one at most 48 hours earlier. And a cow that was lately
+dried off may be named, if her sample isn't stale yet and the file has none of her milkings.
 
 ## Use it as a library
 
@@ -143,7 +151,7 @@ pub fn print_advice(records: Records, terms: Terms, collection: Moment) {
 
 To release cows, also pass `releases: Map.of_pairs([("Geertje", time)])`. That's a `Releases`, which
 maps each cow to her time. Unlike the command, the library ignores a release without a plan, or for a
-name that nothing is expected of, so check the names yourself.
+name with no recent milking, so check the names yourself.
 
 `forecast.herd` has each cow's estimates, and says which are stale. `forecast.expected` has her
 expected milk, as one milking at the time of the collection. If only part of it is released, she has
@@ -154,7 +162,7 @@ with `CollectionOutOfRange` or `TooMuchMilk`.
 
 `forecast.warnings` has the report's warnings, in the same order. Each is a `Warning`:
 `:missed_mark(milking)`, `:late_result(measure, collections)`, `:unknown_cow(cow)`, or in a plan,
-`:stopped_milking(cow)` or `:guessed_milk(cow)`.
+`:unmarked_before_release(milking)`, `:stopped_milking(cow)` or `:guessed_milk(cow)`.
 
 ## How sure it is
 

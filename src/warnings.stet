@@ -2,7 +2,7 @@
 // happened, so nothing here corrects them or refuses them.
 import ./expected { Releases, basis_of, has_stopped, is_guessed, milkings_of }
 import ./herd { Freshness }
-import ./milk { Collection, Cow, Milking, Sample, cow_order }
+import ./milk { Collection, Cow, Milking, Sample, cow_order, has_distinct_milkings }
 import ./quality { Measure }
 
 pub type Warning =
@@ -27,7 +27,7 @@ pub fn find_warnings(
   freshness: Freshness,
   releases: Releases,
 ) -> List<Warning> {
-  proved require uncollected.all_distinct(milking => (milking.cow, milking.time))
+  proved require has_distinct_milkings(uncollected), has_distinct_milkings(recent)
   claim are_in_order(result)
   claim every warning: Warning {
     result.has(warning) == is_called_for(
@@ -35,10 +35,38 @@ pub fn find_warnings(
     )
   }
 
-  missed_marks(uncollected, milkings, freshness.now)
+  doubtful_releases(recent, releases)
+    + missed_marks(uncollected, milkings, freshness.now)
     + late_results(past_collections)
     + unknown_cows(milkings, past_samples, freshness)
     + doubtful_rates(recent, freshness.now)
+}
+
+fn doubtful_releases(recent: [Milking], releases: Releases) -> List<Warning> {
+  proved require has_distinct_milkings(recent)
+  claim are_in_order(result)
+  claim every warning: Warning {
+    result.has(warning) == match warning {
+      :unmarked_before_release(milking) => is_unmarked_before_release(milking, recent, releases)
+      else => false
+    }
+  }
+
+  by_cow = recent.filter(milking => releases.has(milking.cow)).group_by(milking => milking.cow)
+  cows = by_cow.keys().sorted_by(cow => cow_order(cow))
+
+  var warnings = List<Warning>()
+  for cow in cows {
+    own = by_cow.get(cow) else panic("she's one of the keys")
+    release = releases.get(cow) else panic("only released cows were grouped")
+
+    before = own.filter(milking => milking.time < release)
+    if before.max_by(milking => milking.time) is some(last) and not last.withhold {
+      warnings.push(:unmarked_before_release(last))
+    }
+  }
+
+  warnings
 }
 
 fn missed_marks(uncollected: [Milking], milkings: [Milking], now: Moment) -> List<Warning> {
