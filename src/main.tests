@@ -38,6 +38,11 @@ fn expect_warnings(result: CommandResult, warnings: [Str]) {
   }
 }
 
+// The same result, but with this as its only warning.
+fn warned(result: CommandResult, warning: Str) -> CommandResult {
+  CommandResult { ..result, stdout: "{result.stdout}\nCheck the records:\n{warning}\n" }
+}
+
 fn refused(message: Str) -> CommandResult {
   CommandResult { exit_code: 2, stderr: "tankbands: {message}\n" }
 }
@@ -663,6 +668,8 @@ test "a released cow may be suggested, for just her released milk" with scenario
   })
 }
 
+const still_marked = "Geertje was still marked at 2027-01-06T17:11:00Z, after her release."
+
 test "a release at or before the forecast frees all her expected milk" with scenarios {
   with_demo(() => {
     released = plan("--release Geertje=2027-01-07T05:00:00+01:00")
@@ -682,7 +689,7 @@ test "a release at or before the forecast frees all her expected milk" with scen
     expect plan("--release Geertje=2027-01-06T20:00:00+01:00") == released
 
     // Both her milkings are from after this time, but they're marked, so they stay out.
-    expect plan("--release Geertje=2027-01-06T06:00:00+01:00") == released
+    expect plan("--release Geertje=2027-01-06T06:00:00+01:00") == warned(released, still_marked)
   })
 }
 
@@ -794,12 +801,12 @@ test "--release accepts just the names that --divert does" with scenarios {
   })
 }
 
-test "a release leaves the warnings as they are" with scenarios {
+test "a release leaves the other warnings as they are" with scenarios {
   with_demo(() => {
     add_jet_and_kee()
     add_row("m.csv", unmarked_milking)
     released = plan("--release Geertje=2027-01-06T08:00:00+01:00")
-    expect_warnings(released, [missed_mark, guessed_jet, stopped_kee])
+    expect_warnings(released, [still_marked, missed_mark, guessed_jet, stopped_kee])
   })
 }
 
@@ -839,7 +846,36 @@ test "but not if it's at the very time of her release, or is a failed visit" wit
 
 test "releasing a cow with no marks adds that warning, and changes nothing else" with scenarios {
   with_demo(() => {
-    expect plan("--release Anna=2027-01-07T17:00:00+01:00")
-      == CommandResult { stdout: "{plan().stdout}\nCheck the records:\n{unmarked_anna}\n" }
+    expect plan("--release Anna=2027-01-07T17:00:00+01:00") == warned(plan(), unmarked_anna)
+  })
+}
+
+test "a mark after her release gets a warning, but one at its very time doesn't" with scenarios {
+  with_demo(() => {
+    on_time = plan("--release Geertje=2027-01-06T18:11:00+01:00")
+    expect_warnings(on_time, [])
+    expect_lines(on_time, [
+      expected_line("271.1", "271.1", "0", "0"),
+      "cells (1000/mL)   448",
+      "To reach Standard, divert 2 cows from now on (46.6 L):\n",
+      "Bertha   25.7 L",
+      "Geertje  20.9 L",
+    ])
+
+    release = each("2026-12-01T00:00:00Z", "2027-01-06T18:10:59+01:00")
+    expect plan("--release Geertje={release}") == warned(on_time, still_marked)
+  })
+}
+
+test "a cow that nothing is expected of gets both warnings about her release" with scenarios {
+  with_demo(() => {
+    add_row("m.csv", "Kee,2027-01-06T05:30:00+01:00,8,no")
+    add_row("m.csv", "Kee,2027-01-06T05:50:00+01:00,0,yes")
+    options = "--next-collection 2027-01-08T05:00:00+01:00 --release Kee=2027-01-06T05:40:00+01:00"
+    expect_warnings(tankbands(options, at: "2027-01-07T06:00:00+01:00"), [
+      "Kee has an unmarked milking at 2027-01-06T04:30:00Z (8 L), before her release.",
+      "Kee was still marked at 2027-01-06T04:50:00Z, after her release.",
+      stopped_kee,
+    ])
   })
 }
