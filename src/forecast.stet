@@ -121,6 +121,19 @@ pub fn Forecast.new(
     }
   }
 
+  // Nor does it count in silence on the milk of a marked cow that's been milked since her release.
+  claim if succeeds {
+    every milking in lately {
+      if ends_marked(milkings_of(milking.cow, lately))
+          and releases.get(milking.cow) is some(release)
+          and release < milking.time {
+        any warning in result.warnings {
+          warning is :marked_after_release(named) and named.cow == milking.cow
+        }
+      }
+    }
+  }
+
   // Records are refused for a repeat, for unmarked milk that nothing is known of, or for a plan
   // that can't be made, and only then.
   claim succeeds

@@ -252,6 +252,10 @@ fn model_release_warnings(records: Records, cows: [Cow], releases: Releases) -> 
     if history.last_where(milking => milking.time < release) is some(last) and not last.withhold {
       expected.push(:unmarked_before_release(last))
     }
+
+    if history.last() is some(last) and last.withhold and last.time > release {
+      expected.push(:marked_after_release(last))
+    }
   }
 
   expected
@@ -490,4 +494,5 @@ test "so do 3,000 fixed plans, with hundreds of each kind of warning about a rel
   var given = List<Warning>()
   for seed in 0..3000 { given += compare_warnings(u64(seed), due: now + 24h) }
   expect given.count(warning => warning is :unmarked_before_release(_)) > 300
+  expect given.count(warning => warning is :marked_after_release(_)) > 300
 }

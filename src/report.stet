@@ -176,6 +176,8 @@ pub fn describe_warnings(forecast: Forecast) -> Text {
 fn describe_warning(warning: Warning) -> Text {
   match warning {
     :unmarked_before_release(milking) => "{describe_unmarked(milking)}, before her release."
+    :marked_after_release(milking) =>
+      "{milking.cow} was still marked at {timestamp(milking.time)}, after her release."
     :missed_mark(milking) => "{describe_unmarked(milking)}, between marked ones."
     :late_result(measure, count) => {
       span = if count == 1 { "collection" } else { "{count} collections" }

@@ -7,6 +7,7 @@ import ./quality { Measure }
 
 pub type Warning =
   | unmarked_before_release(Milking)                  // In a plan, her last before her release.
+  | marked_after_release(Milking)                     // In a plan, her latest milking.
   | missed_mark(Milking)                              // An unmarked milking between marked ones.
   | late_result(measure: Measure, collections: Size)  // Those since the measure's latest result.
   | unknown_cow(Cow)                                  // A name with a fresh sample, but no milking.
@@ -48,6 +49,7 @@ fn doubtful_releases(recent: [Milking], releases: Releases) -> List<Warning> {
   claim every warning: Warning {
     result.has(warning) == match warning {
       :unmarked_before_release(milking) => is_unmarked_before_release(milking, recent, releases)
+      :marked_after_release(milking) => is_marked_after_release(milking, recent, releases)
       else => false
     }
   }
@@ -248,6 +250,7 @@ pub spec fn is_called_for(
 ) -> Bool {
   match warning {
     :unmarked_before_release(milking) => is_unmarked_before_release(milking, recent, releases)
+    :marked_after_release(milking) => is_marked_after_release(milking, recent, releases)
     :missed_mark(milking) =>
       uncollected.has(milking) and is_missed_mark(milking, milkings, freshness.now)
     :late_result(measure, count) =>
@@ -267,7 +270,12 @@ pub spec fn are_in_order(warnings: [Warning]) -> Bool {
 
 spec fn comes_before(first: Warning, second: Warning) -> Bool {
   match (first, second) {
-    (:unmarked_before_release(a), :unmarked_before_release(b)) => is_listed_before(a.cow, b.cow)
+    (:unmarked_before_release(a), :marked_after_release(b)) =>
+      is_listed_before(a.cow, b.cow) or a.cow == b.cow
+    (
+      :unmarked_before_release(a) | :marked_after_release(a),
+      :unmarked_before_release(b) | :marked_after_release(b),
+    ) => is_listed_before(a.cow, b.cow)
     (:missed_mark(a), :missed_mark(b)) =>
       a.time < b.time or (a.time == b.time and is_listed_before(a.cow, b.cow))
     (:late_result(a, _), :late_result(b, _)) =>
@@ -281,7 +289,7 @@ spec fn comes_before(first: Warning, second: Warning) -> Bool {
 
 spec fn place_of(warning: Warning) -> Int {
   match warning {
-    :unmarked_before_release(_) => 1
+    :unmarked_before_release(_) | :marked_after_release(_) => 1
     :missed_mark(_) => 2
     :late_result(_, _) => 3
     :unknown_cow(_) => 4
@@ -304,6 +312,15 @@ spec fn is_unmarked_before_release(
     and every other in recent {
       other.cow != milking.cow or not (milking.time < other.time < release)
     }
+}
+
+// Whether this is her latest recent milking, and is marked and after her release.
+spec fn is_marked_after_release(milking: Milking, recent: [Milking], releases: Releases) -> Bool {
+  release = releases.get(milking.cow) else return false
+  recent.has(milking)
+    and milking.withhold
+    and milking.time > release
+    and every other in recent { other.cow != milking.cow or other.time <= milking.time }
 }
 
 spec fn is_missed_mark(milking: Milking, milkings: [Milking], now: Moment) -> Bool {
