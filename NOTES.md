@@ -1,11 +1,10 @@
 # Notes
 
 ## Open questions about the spec
-- **What if a milking after a cow's release is still marked?** The ticket for `--release` says that all
-  her milk after TIME counts as in the tank, and TIME may be before the forecast's. Rule 1 says that
-  marked milk never does, and the ticket doesn't name that rule, so such a milking stays diverted.
-  Her expected milk is still released, as the ticket says, with no warning. But the mark could mean
-  a new treatment. Should the release then be refused, or get a warning?
+- **Should the command accept a release for a cow that has only collected milkings, if nothing is
+  expected of her?** The warnings about a release apply "even if nothing is expected of the cow", but
+  the same ticket keeps every refusal. So the command still refuses her name, as `--divert` does, and
+  only the library gives her warnings.
 
 ## Rules that must always hold
 1. Milk that's marked for withholding, whether milked or expected, is never in the tank that's graded.
@@ -65,8 +64,9 @@
 - A sample whose name has no milking goes into no estimate. Unless it's stale, the name gets a warning,
   even if all the sample's results are blank. Any milking counts, even a marked or collected one.
 - Warnings end the report, even with `--divert` or an empty tank. Those about releases come first, by
-  cow. Next are missed marks, by time and then by cow, then late results for fat, protein and cells,
-  and then unknown names, by cow. Those about a plan's rates come last, together by cow.
+  cow, with her unmarked milking before her marked one. Next are missed marks, by time and then by
+  cow, then late results for fat, protein and cells, and then unknown names, by cow. Those about a
+  plan's rates come last, together by cow. One milking may get two kinds of warning.
 - Cows are listed with shorter names first, and then by character code, so Jet is before bertha.
 - The report gives every time in UTC.
 
@@ -100,8 +100,10 @@
 - Nothing is released if the release is at or after the collection, or her expected milk isn't marked.
 - Released milk is unmarked expected milk, for estimates, lists and `--divert`. So with over 0 L of it,
   a plan is refused if neither a sample nor a tank result gives one of her measures.
-- If her last recent milking before her release is unmarked, it gets a warning, even if it has been
-  collected or nothing is expected of her. One at the very time of the release isn't before it.
+- Her last recent milking before her release gets a warning if it's unmarked. Her latest recent
+  milking gets one if it's marked and after her release, which is still accepted. Both hold even if
+  the milking has been collected, or nothing is expected of her. One at the very time of the release
+  is neither before nor after it.
 - A release changes no milking's mark, and no other warning.
 - In `--release COW=TIME`, the name is all that comes before the last `=`, spaces included.
 - The command refuses a release without `--next-collection`, one that isn't a name and a time, a cow

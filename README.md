@@ -88,8 +88,8 @@ may be before the forecast's, and then all her expected milk is released. Keep t
 when you try a list with `--divert`.
 
 - A milking that's marked in the file stays out of the tank, even if it's from after TIME.
-- TIME is believed, with no warning. So drop an old `--release` if she's treated again, or the plan
-  will count her milk as in the tank.
+- TIME is believed, even if her marks disagree with it and you get a warning. So drop an old
+  `--release` if she's treated again, or the plan will count her milk as in the tank.
 
 ## Warnings
 
@@ -114,9 +114,11 @@ neither warning, and nothing is expected of her.
 In a plan, a release is checked against that cow's milkings of the last 72 hours:
 
     Geertje has an unmarked milking at 2027-01-07T03:00:00Z (9 L), before her release.
+    Geertje was still marked at 2027-01-06T17:11:00Z, after her release.
 
-That's her last milking before her TIME. If she was still being treated, her milk may be in the tank,
-or in a load that has been collected.
+The first is her last milking before her TIME. If she was still being treated, her milk may be in the
+tank, or in a load that has been collected. The second is her latest milking, so the release may be an
+old one. That milking stays out, but all her expected milk counts as in the tank.
 
 The warnings have limits. A treated cow with no marks and no release gets no warning. Unless it's her
 last milking before a release, a mark that's missed at the start or end of a treatment can't be seen:
@@ -162,7 +164,8 @@ with `CollectionOutOfRange` or `TooMuchMilk`.
 
 `forecast.warnings` has the report's warnings, in the same order. Each is a `Warning`:
 `:missed_mark(milking)`, `:late_result(measure, collections)`, `:unknown_cow(cow)`, or in a plan,
-`:unmarked_before_release(milking)`, `:stopped_milking(cow)` or `:guessed_milk(cow)`.
+`:unmarked_before_release(milking)`, `:marked_after_release(milking)`, `:stopped_milking(cow)` or
+`:guessed_milk(cow)`.
 
 ## How sure it is
 

@@ -66,6 +66,10 @@ fn doubtful_releases(recent: [Milking], releases: Releases) -> List<Warning> {
     if before.max_by(milking => milking.time) is some(last) and not last.withhold {
       warnings.push(:unmarked_before_release(last))
     }
+
+    if own.max_by(milking => milking.time) is some(last) and last.withhold and last.time > release {
+      warnings.push(:marked_after_release(last))
+    }
   }
 
   warnings
