@@ -389,6 +389,13 @@ fn expected_line(all: Str, in_tank: Str, diverted: Str, marked: Str) -> Text {
     + "of which {marked} L is marked for withholding\n"
 }
 
+// The line that follows it. `cows` is empty if there should be no such line.
+fn expect_staying_out(result: CommandResult, cows: Str) {
+  expect result.exit_code == 0
+  expect result.stdout.lines()[3]
+    == if cows.is_empty() { "" } else { "Expected to stay out, because marked: {cows}" }
+}
+
 // What the demo's plan expects of one cow, which is what diverting her takes from it.
 fn expect_unmarked_milk(cow: Str, litres: Str) {
   diverted = Litres.read(litres) else panic("that's a volume")
@@ -402,6 +409,7 @@ test "the demo's plan" with scenarios {
     Next tank: from 2027-01-06T04:00:00Z to 2027-01-08T04:00:00Z, expected after 2027-01-07T04:00:00Z
     Milked 254.1 L: 234.3 L in the tank and 19.8 L diverted, of which 19.8 L is marked for withholding
     Expected 271.1 L: 250.2 L in the tank and 20.9 L diverted, of which 20.9 L is marked for withholding
+    Expected to stay out, because marked: Geertje (20.9 L)
 
     Measure          Tank  Rolling  Average
     fat (%)          4.40     4.39  volume weighted, 3 collections
@@ -622,6 +630,7 @@ test "a release puts the rest of her expected milk in the tank" with scenarios {
     Next tank: from 2027-01-06T04:00:00Z to 2027-01-08T04:00:00Z, expected after 2027-01-07T04:00:00Z
     Milked 254.1 L: 234.3 L in the tank and 19.8 L diverted, of which 19.8 L is marked for withholding
     Expected 271.1 L: 260.7 L in the tank and 10.4 L diverted, of which 10.4 L is marked for withholding
+    Expected to stay out, because marked: Geertje (10.4 L)
 
     Measure          Tank  Rolling  Average
     fat (%)          4.41     4.39  volume weighted, 3 collections
@@ -822,6 +831,7 @@ test "an unmarked milking before her release gets a warning, even once it's coll
     add_row("m.csv", "Geertje,2027-01-07T04:00:00+01:00,9,no")
     result = plan(release_on_10_january)
     expect_warnings(result, [warning])
+    expect_staying_out(result, "")
     expect_lines(result, [
       "cells (1000/mL)   484",
       "To reach Standard, divert 2 cows from now on (47.1 L):\n",
@@ -841,6 +851,7 @@ test "but not if it's at the very time of her release, or is a failed visit" wit
 
     edit_file("m.csv", ",9,no", ",0,no")
     expect_warnings(plan(release_on_10_january), [])
+    expect_staying_out(plan(release_on_10_january), "Geertje (20.9 L)")
   })
 }
 
@@ -854,6 +865,7 @@ test "a mark after her release gets a warning, but one at its very time doesn't"
   with_demo(() => {
     on_time = plan("--release Geertje=2027-01-06T18:11:00+01:00")
     expect_warnings(on_time, [])
+    expect_staying_out(on_time, "")
     expect_lines(on_time, [
       expected_line("271.1", "271.1", "0", "0"),
       "cells (1000/mL)   448",
@@ -877,5 +889,49 @@ test "a cow that nothing is expected of gets both warnings about her release" wi
       "Kee was still marked at 2027-01-06T04:50:00Z, after her release.",
       stopped_kee,
     ])
+  })
+}
+
+// Repeats the first `count` of the demo's milkings a day later.
+fn repeat_milkings(count: Size) {
+  for row in milkings.utf8_lossy().lines()[1..=count] {
+    add_row("m.csv", row.replace("2027-01-06", "2027-01-07"))
+  }
+}
+
+test "after I follow a list, the next plan says that it counts on her staying out" with scenarios {
+  with_demo(() => {
+    repeat_milkings(18)
+    edit_file("m.csv", "07T06:16:00+01:00,12.4,no", "07T06:16:00+01:00,12.4,yes")
+    edit_file("m.csv", "07T17:16:00+01:00,11.8,no", "07T17:16:00+01:00,11.8,yes")
+    add_row("c.csv", "2027-01-08T05:00:00+01:00,459,4.41,3.53,280")
+
+    result = tankbands("--next-collection 2027-01-09T05:00:00+01:00", "2027-01-08T05:00:00+01:00")
+    expect_lines(result, [
+      expected_line("259.5", "214.6", "44.9", "44.9"),
+      "Likely band: Standard\n",
+    ])
+    expect result.stdout.contains("240  geometric")
+    expect_staying_out(result, "Bertha (24.7 L), Geertje (20.2 L)")
+    expect_warnings(result, [])
+  })
+}
+
+test "only her marked litres are said to stay out, whoever is diverted" with scenarios {
+  divert = each("", "--divert Bertha", "--divert Geertje")
+  with_demo(() => {
+    expect_staying_out(plan(divert), "Geertje (20.9 L)")
+
+    released = plan("--release Geertje=2027-01-07T11:00:00+01:00 {divert}")
+    expect_staying_out(released, "Geertje (5.2 L)")
+    expect_warnings(released, [])
+  })
+}
+
+test "the name of a cow that stays out can't send codes to the terminal, or start a line"
+    with scenarios {
+  with_demo(() => {
+    edit_file("m.csv", "Geertje", "\"Gee\u{1b}[2J\nrtje\"")
+    expect_staying_out(plan(), "Gee\u{fffd}[2J\u{fffd}rtje (20.9 L)")
   })
 }
