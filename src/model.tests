@@ -9,9 +9,11 @@ import ./farms { hour, now, simple_terms }
 import ./forecast { Forecast, Records }
 import ./milk { Collection, Cow, Litres, Milking, Sample }
 import ./quality { ByMeasure, Hundredths, Measure, Readings }
+import ./report { describe_outcome }
 import ./warnings { Warning }
 
-const names: List<Cow> = ["a", "b", "c", "d", "e", "f", "g"]
+// These are in the report's order. Shorter names come first, so it isn't that of a dictionary.
+const names: List<Cow> = ["9", "10", "Jet", "Anna", "Bertha", "bertha", "Geertje"]
 
 const bands = [
   Band { name: "Best", min_fat: 4.32, min_protein: 3.51, max_cells: 190 },
@@ -229,24 +231,22 @@ fn model_slip_warnings(records: Records, stale_days: Int) -> List<Warning> {
   expected
 }
 
-// `cows` is every name that has a milking, in the report's order.
 fn model_warnings(
   records: Records,
-  cows: [Cow],
   due: Moment?,
   releases: Releases,
   stale_days: Int = 42,
 ) -> List<Warning> {
   var expected = List<Warning>()
-  if due is not none { expected += model_release_warnings(records, cows, releases) }
+  if due is not none { expected += model_release_warnings(records, releases) }
   expected += model_slip_warnings(records, stale_days)
-  if due is not none { expected += model_rate_warnings(records, cows) }
+  if due is not none { expected += model_rate_warnings(records) }
   expected
 }
 
-fn model_release_warnings(records: Records, cows: [Cow], releases: Releases) -> List<Warning> {
+fn model_release_warnings(records: Records, releases: Releases) -> List<Warning> {
   var expected = List<Warning>()
-  for cow in cows {
+  for cow in names {
     release = releases.get(cow) else continue
     history = model_history(records, cow)
     if history.last_where(milking => milking.time < release) is some(last) and not last.withhold {
@@ -261,8 +261,8 @@ fn model_release_warnings(records: Records, cows: [Cow], releases: Releases) -> 
   expected
 }
 
-fn model_rate_warnings(records: Records, cows: [Cow]) -> List<Warning> {
-  cows.filter_map(cow => {
+fn model_rate_warnings(records: Records) -> List<Warning> {
+  names.filter_map(cow => {
     history = model_history(records, cow)
     last = try history.last()
     if last.time < now - 24h { return Warning.stopped_milking(cow) }
@@ -339,7 +339,7 @@ fn compare_with_model(seed: u64, is_plan: Bool = false, has_releases: Bool = fal
 
   likely = model_tank(records, rules, due, releases, [])
   expect real_tank(forecast, []) == likely
-  expect forecast.warnings == model_warnings(records, names, due, releases)
+  expect forecast.warnings == model_warnings(records, due, releases)
 
   // Try every list of sampled cows, and keep the lowest cost of getting into each band.
   max_cows = rng.below(6)
@@ -414,8 +414,48 @@ test "so it is for 4,000 fixed ones, over 50 of whose lists have a partly releas
   expect diversions > 50
 }
 
-// Shorter names come first, so these aren't in the order of a dictionary.
-const awkward_names: List<Cow> = ["9", "10", "Jet", "Bertha", "bertha"]
+// Reads a figure of the report, such as the 20.9 of "20.9 L".
+fn read_litres(text: Str) -> Litres { Litres.read(text) else panic("that's a volume") }
+
+// Reads back what a plan's report says will stay out, and returns how many cows it names.
+fn compare_staying_out(seed: u64) -> Size {
+  var rng = random.new(seed)
+  var records = planning_records(edit rng)
+  due = now + [2m, 5h, 24h, 168h][rng.below(4)]
+  releases = treat_and_release(edit rng, edit records, due)
+  forecast = Forecast(records, simple_terms, now, next_collection: due, releases: releases)
+  diverted = names.filter(_ => rng.below(3) == 0)
+  lines = describe_outcome(forecast, forecast.outcome(diverted)).lines()
+
+  var named = List<(Text, Litres)>()
+  if not lines[3].is_empty() {
+    list =
+      lines[3].strip_prefix("Expected to stay out, because marked: ") else panic("no such line")
+    for entry in list.split_text(", ") {
+      (cow, rest) = entry.cut_text(" (")
+      named.push((cow, read_litres(rest?.strip_suffix(" L)") else "")))
+    }
+  }
+
+  marked = model_expected(records, due, releases).filter(milking => milking.withhold)
+  expect named == marked.map(milking => (Text(milking.cow), Litres(milking.litres)))
+
+  (_, total) = lines[2].cut_text("of which ")
+  expect named.sum(entry => entry.1)
+    == read_litres(total?.strip_suffix(" L is marked for withholding") else "")
+  named.size
+}
+
+test "the cows that are named as staying out account for all the marked expected milk" (seed: u64) {
+  _ = compare_staying_out(seed)
+}
+
+test "so they do in 2,000 fixed plans, hundreds of which name none, and hundreds several" {
+  var counts = List<Size>()
+  for seed in 0..2000 { counts.push(compare_staying_out(u64(seed))) }
+  expect counts.count(count => count == 0) > 200
+  expect counts.count(count => count > 1) > 200
+}
 
 // A time on this hour, or a second to either side.
 fn time_near(edit rng: Rng, number: Int) -> Moment { hour(number) + 1s * (rng.below(3) - 1) }
@@ -429,7 +469,7 @@ fn careless_records(edit rng: Rng) -> Records {
     collections.push(Collection { time: time_near(edit rng, 24 * day), litres: 90, readings })
   }
 
-  for cow in awkward_names {
+  for cow in names {
     // This stale sample keeps the records from being refused when the tank has no results.
     oldest = Readings { fat: 4.30, protein: 3.50, cells: 200 }
     samples.push(Sample { cow, time: hour(-5000), readings: oldest })
@@ -458,7 +498,7 @@ fn careless_records(edit rng: Rng) -> Records {
 // Releases most cows, often at the very time of a milking, or a second or two to either side.
 fn careless_releases(edit rng: Rng) -> Releases {
   var releases = Releases()
-  for cow in reverse awkward_names {
+  for cow in reverse names {
     time = time_near(edit rng, [-9000, 0, 24, 36, 48, 72, 96, 9000][rng.below(8)])
     if rng.below(4) > 0 { releases[cow] = time }
   }
@@ -471,7 +511,7 @@ fn compare_warnings(seed: u64, due: Moment? = none) -> List<Warning> {
   records = careless_records(edit rng)
   stale_days = rng.below(4)
   releases = careless_releases(edit rng)
-  expected = model_warnings(records, awkward_names, due, releases, stale_days)
+  expected = model_warnings(records, due, releases, stale_days)
   expect Forecast(records, simple_terms, now, 24h * stale_days, due, releases).warnings == expected
   expected
 }
