@@ -21,6 +21,7 @@
 10. When I plan, milk that's already in the tank stays there. A suggested list reaches its band with
     only its cows' expected milk diverted, and with any released milk counted.
 11. A release never changes how much is milked or expected in all.
+12. The cows that are named as staying out account exactly for the expected milk that's marked.
 
 ## Other rules
 - The next tank has the milkings after the last collection, up to the time of the forecast. Unless
@@ -85,6 +86,9 @@
   going up. If that's over a million litres once it's rounded, it's refused, even if it's marked.
 - Her expected milk is marked if her latest recent milking is, even one of 0 litres. That's all of it,
   unless I release her.
+- Straight after the "Expected" line, the report names each cow with over 0 L of marked expected milk,
+  with those litres. With no such cow, there's no line. It isn't a warning, and `--divert` doesn't
+  change it.
 - What's in the tank is graded together with the expected milk, and both count in its volume.
 - A cow with over 0 L of unmarked expected milk is estimated like one with milk in the tank. Staleness
   goes by the forecast's time.

@@ -19,6 +19,7 @@ Part of what that prints:
 
     Milked 254.1 L: 234.3 L in the tank and 19.8 L diverted, of which 19.8 L is marked for withholding
     Expected 271.1 L: 250.2 L in the tank and 20.9 L diverted, of which 20.9 L is marked for withholding
+    Expected to stay out, because marked: Geertje (20.9 L)
 
     Measure          Tank  Rolling  Average
     fat (%)          4.40     4.39  volume weighted, 3 collections
@@ -61,6 +62,9 @@ hours, so the file needs those milkings too, even if they've been collected. If 
 marked, so is all her expected milk, unless you release her. A diversion takes only expected milk, so
 plan early: just after a collection, a list can do the most.
 
+The band and the lists count on each cow that's "Expected to stay out". That includes one whose
+milkings are marked only because you followed a list. If you mean to put her back, use `--release`.
+
 - Real yields vary, so a list that only just reaches its band may miss it.
 - A gap in a cow's records lowers her rate.
 - The start of a treatment isn't foreseen, and its end is only known if you give it with `--release`.
@@ -76,6 +80,7 @@ If you know when that is, give `--release COW=TIME`, once for each such cow. It 
 of her 20.9 L is in the tank, so diverting Bertha is no longer enough:
 
     Expected 271.1 L: 265.9 L in the tank and 5.2 L diverted, of which 5.2 L is marked for withholding
+    Expected to stay out, because marked: Geertje (5.2 L)
 
     To reach Standard, divert 2 cows from now on (41.4 L):
     Cow        Milk   Fat  Protein  Cells
@@ -157,10 +162,10 @@ name with no recent milking, so check the names yourself.
 
 `forecast.herd` has each cow's estimates, and says which are stale. `forecast.expected` has her
 expected milk, as one milking at the time of the collection. If only part of it is released, she has
-two: the marked part, and then the released one. `forecast.outcome(cows)` recalculates the tank with
-any cows that you choose diverted. Its `tank` is the whole tank at collection, and `milked` and
-`expected` are the report's two lines of volumes. Besides `Repeated` and `NoEvidence`, a plan can fail
-with `CollectionOutOfRange` or `TooMuchMilk`.
+two: the marked part, and then the released one. `forecast.staying_out()` has just the marked ones.
+`forecast.outcome(cows)` recalculates the tank with any cows that you choose diverted. Its `tank` is
+the whole tank at collection, and `milked` and `expected` are the report's two lines of volumes.
+Besides `Repeated` and `NoEvidence`, a plan can fail with `CollectionOutOfRange` or `TooMuchMilk`.
 
 `forecast.warnings` has the report's warnings, in the same order. Each is a `Warning`:
 `:missed_mark(milking)`, `:late_result(measure, collections)`, `:unknown_cow(cow)`, or in a plan,

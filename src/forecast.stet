@@ -42,6 +42,8 @@ pub type Forecast {
   claim every milking in @milkings { milking.withhold or @herd.has(milking.cow) }
   claim every milking in @expected { milking.withhold or @herd.has(milking.cow) }
   claim if @next_collection is none { @expected.is_empty() }
+  claim every milking in @expected { milking.litres > 0 }
+  claim @expected.all_distinct(milking => (milking.cow, milking.withhold))
 
 pub data Outcome {
   tank: Tank,         // The whole tank, with any expected milk.
@@ -262,6 +264,16 @@ pub fn Forecast.settled(self) -> [Milking] {
   if @next_collection is none { [] } else { @milkings }
 }
 
+// The marked expected milk, which a plan counts on staying out of the tank. It's in order of cow.
+pub fn Forecast.staying_out(self) -> List<Milking> {
+  claim result.all_distinct(milking => milking.cow)
+  claim every milking in result {
+    @expected.has(milking) and milking.withhold and milking.litres > 0
+  }
+
+  @expected.filter(milking => milking.withhold)
+}
+
 // Works out the tank from its milkings, with the milk of `diverted_cows` kept separate. In a plan,
 // that's only their expected milk.
 pub fn Forecast.outcome(self, diverted_cows: [Cow] = []) -> Outcome {
@@ -271,6 +283,9 @@ pub fn Forecast.outcome(self, diverted_cows: [Cow] = []) -> Outcome {
   claim if @next_collection is not none {
     every milking in @milkings { milking.withhold or result.tank.milkings.has(milking) }
   }
+
+  // The cows that stay out account for all the marked expected milk, whoever is diverted.
+  claim result.expected.withheld == @staying_out().sum(milking => milking.litres)
 
   so_far = Tank.fill(@milkings, if @next_collection is none { diverted_cows } else { [] })
   to_come = Tank.fill(@expected, diverted_cows)

@@ -789,7 +789,8 @@ test "the name is all that comes before the last =" with scenarios {
     released = plan(release_geertje)
     edit_file("m.csv", "Geertje", "NL=12=")
     edit_file("s.csv", "Geertje", "NL=12=")
-    expect plan("--release NL=12==2027-01-07T17:00:00+01:00") == released
+    expect plan("--release NL=12==2027-01-07T17:00:00+01:00")
+      == CommandResult { stdout: released.stdout.replace("Geertje", "NL=12=") }
   })
 }
 

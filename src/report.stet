@@ -23,7 +23,8 @@ pub fn describe_outcome(forecast: Forecast, outcome: Outcome) -> Text {
   milked = describe_volumes("Milked", outcome.milked)
   text = if forecast.next_collection is some(due) {
     expected = describe_volumes("Expected", outcome.expected)
-    "Next tank: from {start} to {timestamp(due)}, expected after {now}\n{milked}\n{expected}\n\n"
+    "Next tank: from {start} to {timestamp(due)}, expected after {now}\n{milked}\n{expected}\n"
+      + "{describe_staying_out(forecast.staying_out())}\n"
   } else {
     "Next tank: from {start} to {now}\n{milked}\n\n"
   }
@@ -39,6 +40,13 @@ pub fn describe_outcome(forecast: Forecast, outcome: Outcome) -> Text {
 fn describe_volumes(label: Str, milk: Volumes) -> Text {
   "{label} {litres(milk.litres + milk.diverted)}: {litres(milk.litres)} in the tank and "
     + "{litres(milk.diverted)} diverted, of which {litres(milk.withheld)} is marked for withholding"
+}
+
+// Returns an empty text if no expected milk is marked.
+fn describe_staying_out(marked: [Milking]) -> Text {
+  if marked.is_empty() { return "" }
+  cows = marked.map(milking => "{replace_control_chars(milking.cow)} ({litres(milking.litres)})")
+  "Expected to stay out, because marked: {cows.join(", ")}\n"
 }
 
 fn measures_table(forecast: Forecast, grade: Grade) -> Text {
