@@ -12,7 +12,10 @@ fn with_demo(scene: fn()) {
   scenarios.run(main, autostart: false, files: files, scene)
 }
 
-fn tankbands(options: Str = "", at: Str = "2027-01-07T05:00:00+01:00") -> CommandResult {
+const morning = "2027-01-07T05:00:00+01:00"
+const evening = "2027-01-07T17:00:00+01:00"
+
+fn tankbands(options: Str = "", at: Str = morning) -> CommandResult {
   files = "--milkings m.csv --samples s.csv --collections c.csv --terms t.json"
   run_command("{files} --at {at} {options}")
 }
@@ -374,8 +377,12 @@ test "the three kinds of warning come in order, and a name is given once" with s
   })
 }
 
-fn plan(options: Str = "", collection: Str = "2027-01-08T05:00:00+01:00") -> CommandResult {
-  tankbands("--next-collection {collection} {options}")
+fn plan(
+  options: Str = "",
+  collection: Str = "2027-01-08T05:00:00+01:00",
+  at: Str = morning,
+) -> CommandResult {
+  tankbands("--next-collection {collection} {options}", at)
 }
 
 fn expect_lines(result: CommandResult, lines: [Str]) {
@@ -934,5 +941,72 @@ test "the name of a cow that stays out can't send codes to the terminal, or star
   with_demo(() => {
     edit_file("m.csv", "Geertje", "\"Gee\u{1b}[2J\nrtje\"")
     expect_staying_out(plan(), "Gee\u{fffd}[2J\u{fffd}rtje (20.9 L)")
+  })
+}
+
+const out_of_date = "The latest milking was at 2027-01-06T17:33:00Z, over 12 hours ago. Any milk since then is left out."
+
+test "milkings that are over 12 hours behind get a warning, with or without a plan" with scenarios {
+  options = each("", "--next-collection 2027-01-08T05:00:00+01:00")
+  with_demo(() => {
+    expect_warnings(tankbands(options, at: "2027-01-07T06:33:00+01:00"), [])
+    expect_warnings(tankbands(options, at: "2027-01-07T06:33:01+01:00"), [out_of_date])
+    expect_warnings(tankbands(options, at: evening), [out_of_date])
+  })
+}
+
+test "so do milkings that are too old for a plan to expect anything" with scenarios {
+  with_demo(() => {
+    result = tankbands("--next-collection 2027-01-11T05:00:00+01:00", "2027-01-10T05:00:00+01:00")
+    expect_lines(result, ["Expected 0 L:"])
+    expect_warnings(result, [out_of_date])
+  })
+}
+
+test "a list that misses its band once the morning's milk is added comes with that warning"
+    with scenarios {
+  with_demo(() => {
+    edit_file("t.json", "250", "245")
+    behind = plan(at: evening)
+    expect_lines(behind, ["To reach Standard, divert 1 cow", "Bertha  "])
+    expect behind.stdout.contains("cells 244.\n")
+    expect_warnings(behind, [out_of_date])
+
+    repeat_milkings(9)
+    up_to_date = plan("--divert Bertha", at: evening)
+    expect up_to_date.stdout.contains("247  geometric")
+    expect_lines(up_to_date, ["Likely band: Reduced\n"])
+    expect_warnings(up_to_date, [])
+  })
+}
+
+test "any milking up to the forecast counts as the latest, but no later one does" with scenarios {
+  milk = each("9,no", "9,yes", "0,no")
+  with_demo(() => {
+    add_row("m.csv", "Ida,2027-01-07T17:00:01+01:00,{milk}")
+    expect_warnings(tankbands(at: evening), [out_of_date])
+
+    add_row("m.csv", "Ida,2027-01-07T05:00:00+01:00,{milk}")
+    expect_warnings(tankbands(at: evening), [])
+
+    add_row("c.csv", "2027-01-07T06:00:00+01:00,234.3,4.40,3.53,250")
+    expect_warnings(tankbands(at: evening), [])
+  })
+}
+
+test "that warning comes first, then those about releases by cow, and then the rest"
+    with scenarios {
+  releases = "--release Geertje=2027-01-06T15:00:00+01:00 --release Anna=2027-01-09T05:00:00+01:00"
+  with_demo(() => {
+    add_row("m.csv", unmarked_milking)
+    result = plan(releases, at: evening)
+    expect_lines(result, ["cells (1000/mL)   476"])
+    expect_warnings(result, [
+      out_of_date,
+      unmarked_anna,
+      "Geertje has an unmarked milking at 2027-01-06T11:11:00Z (5 L), before her release.",
+      still_marked,
+      missed_mark,
+    ])
   })
 }
