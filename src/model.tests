@@ -238,6 +238,9 @@ fn model_warnings(
   stale_days: Int = 42,
 ) -> List<Warning> {
   var expected = List<Warning>()
+  times = records.milkings.map(milking => milking.time).filter(time => time <= now).sorted()
+  if times.last() is some(last) and last + 12h < now { expected.push(:old_milkings(last)) }
+
   if due is not none { expected += model_release_warnings(records, releases) }
   expected += model_slip_warnings(records, stale_days)
   if due is not none { expected += model_rate_warnings(records) }
@@ -489,6 +492,16 @@ fn careless_records(edit rng: Rng) -> Records {
     }
   }
 
+  // The milkings may stop 12 hours before the forecast or much earlier, apart from any after it.
+  if rng.below(3) == 0 {
+    end = time_near(edit rng, [60, 60, 12, -60][rng.below(4)])
+    milkings.retain(milking => milking.time < end or milking.time > now)
+    if rng.below(4) > 0 {
+      litres = Litres(rng.below(2))
+      milkings.push(Milking { cow: "Jet", time: end, litres, withhold: rng.below(2) == 0 })
+    }
+  }
+
   rng.shuffle(edit milkings)
   rng.shuffle(edit samples)
   rng.shuffle(edit collections)
@@ -521,6 +534,7 @@ test "a careless farm gets the model's warnings" (seed: u64) { _ = compare_warni
 test "so do 3,000 fixed ones, with hundreds of each kind of warning" {
   var given = List<Warning>()
   for seed in 0..3000 { given += compare_warnings(u64(seed)) }
+  expect given.count(warning => warning is :old_milkings(_)) > 300
   expect given.count(warning => warning is :missed_mark(_)) > 300
   expect given.count(warning => warning is :late_result(_, _)) > 300
   expect given.count(warning => warning is :unknown_cow(_)) > 300

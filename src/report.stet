@@ -183,6 +183,8 @@ pub fn describe_warnings(forecast: Forecast) -> Text {
 
 fn describe_warning(warning: Warning) -> Text {
   match warning {
+    :old_milkings(latest) => "The latest milking was at {timestamp(latest)}, over 12 hours ago. "
+      + "Any milk since then is left out."
     :unmarked_before_release(milking) => "{describe_unmarked(milking)}, before her release."
     :marked_after_release(milking) =>
       "{milking.cow} was still marked at {timestamp(milking.time)}, after her release."

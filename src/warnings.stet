@@ -6,6 +6,7 @@ import ./milk { Collection, Cow, Milking, Sample, cow_order, has_distinct_milkin
 import ./quality { Measure }
 
 pub type Warning =
+  | old_milkings(latest: Moment)                      // The herd's latest is over 12 hours old.
   | unmarked_before_release(Milking)                  // In a plan, her last before her release.
   | marked_after_release(Milking)                     // In a plan, her latest milking.
   | missed_mark(Milking)                              // An unmarked milking between marked ones.
@@ -253,6 +254,7 @@ pub spec fn is_called_for(
   releases: Releases,
 ) -> Bool {
   match warning {
+    :old_milkings(latest) => is_out_of_date(latest, milkings, freshness.now)
     :unmarked_before_release(milking) => is_unmarked_before_release(milking, recent, releases)
     :marked_after_release(milking) => is_marked_after_release(milking, recent, releases)
     :missed_mark(milking) =>
@@ -293,15 +295,23 @@ spec fn comes_before(first: Warning, second: Warning) -> Bool {
 
 spec fn place_of(warning: Warning) -> Int {
   match warning {
-    :unmarked_before_release(_) | :marked_after_release(_) => 1
-    :missed_mark(_) => 2
-    :late_result(_, _) => 3
-    :unknown_cow(_) => 4
-    :stopped_milking(_) | :guessed_milk(_) => 5
+    :old_milkings(_) => 1
+    :unmarked_before_release(_) | :marked_after_release(_) => 2
+    :missed_mark(_) => 3
+    :late_result(_, _) => 4
+    :unknown_cow(_) => 5
+    :stopped_milking(_) | :guessed_milk(_) => 6
   }
 }
 
 spec fn is_listed_before(a: Cow, b: Cow) -> Bool { a.size < b.size or (a.size == b.size and a < b) }
+
+// Whether there's a milking at `latest`, over 12 hours ago, and none from then up to now.
+spec fn is_out_of_date(latest: Moment, milkings: [Milking], now: Moment) -> Bool {
+  now - latest > 12h
+    and (any milking in milkings { milking.time == latest })
+    and every milking in milkings { not (latest < milking.time <= now) }
+}
 
 // Whether this is her last recent milking before her release, and is unmarked.
 spec fn is_unmarked_before_release(

@@ -20,6 +20,7 @@ const terms_file: [u8] = embed "terms.json"
 
 fn describe(warning: Warning) -> Text {
   match warning {
+    :old_milkings(latest) => "old: {latest}"
     :unmarked_before_release(milking) => "before release: {milking.cow} {milking.litres}"
     :marked_after_release(milking) => "after release: {milking.cow}"
     :missed_mark(milking) => "unmarked: {milking.cow} {milking.litres}"
