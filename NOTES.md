@@ -64,10 +64,13 @@
 - A cow's name is matched exactly, apart from any kind of space around it in a file. So 012 isn't 12.
 - A sample whose name has no milking goes into no estimate. Unless it's stale, the name gets a warning,
   even if all the sample's results are blank. Any milking counts, even a marked or collected one.
-- Warnings end the report, even with `--divert` or an empty tank. Those about releases come first, by
-  cow, with her unmarked milking before her marked one. Next are missed marks, by time and then by
-  cow, then late results for fat, protein and cells, and then unknown names, by cow. Those about a
-  plan's rates come last, together by cow. One milking may get two kinds of warning.
+- There's a warning if the whole herd's latest milking is over 12 hours before the forecast. Any
+  milking counts, even one that's marked, collected or of 0 litres. With none, there's no such warning.
+- Warnings end the report, even with `--divert` or an empty tank. The one for old milkings is first.
+  Then come those about releases, by cow, with her unmarked milking before her marked one. Next are
+  missed marks, by time and then by cow, then late results for fat, protein and cells, and then unknown
+  names, by cow. Those about a plan's rates come last, together by cow.
+- One milking may get two kinds of warning.
 - Cows are listed with shorter names first, and then by character code, so Jet is before bertha.
 - The report gives every time in UTC.
 

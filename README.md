@@ -101,12 +101,14 @@ when you try a list with `--divert`.
 If the records may be misleading the forecast, the report ends like this:
 
     Check the records:
+    The latest milking was at 2027-01-06T17:33:00Z, over 12 hours ago. Any milk since then is left out.
     Geertje has an unmarked milking at 2027-01-06T11:11:00Z (5 L), between marked ones.
     No cells result for the last 2 collections. If the lab is late, the band may change.
     bertha has a sample but no milking.
 
-The forecast still takes the records as they are. The unmarked milk is in the tank, the average
-reaches back to older results, and bertha's sample isn't used. So correct any slip, and run it again.
+The forecast still takes the records as they are. Milk from between the latest milking and the
+forecast is neither milked nor expected, the unmarked milk is in the tank, the average reaches back to
+older results, and bertha's sample isn't used. So correct any slip, and run it again.
 
 A plan can add two more kinds:
 
@@ -125,10 +127,15 @@ The first is her last milking before her TIME. If she was still being treated, h
 tank, or in a load that has been collected. The second is her latest milking, so the release may be an
 old one. That milking stays out, but all her expected milk counts as in the tank.
 
-The warnings have limits. A treated cow with no marks and no release gets no warning. Unless it's her
-last milking before a release, a mark that's missed at the start or end of a treatment can't be seen:
-there has to be a later marked milking, and one at most 48 hours earlier. And a cow that was lately
-dried off may be named, if her sample isn't stale yet and the file has none of her milkings.
+The warnings have limits:
+
+- Milkings that are up to 12 hours behind get no warning, though the milk since then is left out. One
+  newer milking of any cow is enough to stop that warning.
+- A treated cow with no marks and no release gets no warning.
+- A mark that's missed at the start or end of a treatment can't be seen, unless it's on her last
+  milking before a release. There has to be a later marked milking, and one at most 48 hours earlier.
+- A cow that was lately dried off may be named, if her sample isn't stale yet and the file has none of
+  her milkings.
 
 ## Use it as a library
 
@@ -168,7 +175,7 @@ the whole tank at collection, and `milked` and `expected` are the report's two l
 Besides `Repeated` and `NoEvidence`, a plan can fail with `CollectionOutOfRange` or `TooMuchMilk`.
 
 `forecast.warnings` has the report's warnings, in the same order. Each is a `Warning`:
-`:missed_mark(milking)`, `:late_result(measure, collections)`, `:unknown_cow(cow)`, or in a plan,
+`:old_milkings(latest)`, `:missed_mark(milking)`, `:late_result(measure, collections)`, `:unknown_cow(cow)`, or in a plan,
 `:unmarked_before_release(milking)`, `:marked_after_release(milking)`, `:stopped_milking(cow)` or
 `:guessed_milk(cow)`.
 

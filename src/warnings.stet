@@ -18,6 +18,9 @@ pub type Warning =
 // A mark from longer before a milking is taken to belong to another treatment.
 const longest_gap_in_treatment = 48h
 
+// If no cow has been milked for longer than this, the records are probably behind.
+const longest_pause_in_milking = 12h
+
 // `uncollected` is those of `milkings` that came after the last collection, up to the forecast.
 // `recent` is those that a plan's expected milk goes by, and is empty without a plan.
 pub fn find_warnings(
@@ -37,11 +40,23 @@ pub fn find_warnings(
     )
   }
 
-  doubtful_releases(recent, releases)
+  old_milkings(milkings, freshness.now)
+    + doubtful_releases(recent, releases)
     + missed_marks(uncollected, milkings, freshness.now)
     + late_results(past_collections)
     + unknown_cows(milkings, past_samples, freshness)
     + doubtful_rates(recent, freshness.now)
+}
+
+fn old_milkings(milkings: [Milking], now: Moment) -> List<Warning> {
+  claim result.size <= 1
+  claim every warning: Warning {
+    result.has(warning) == (warning is :old_milkings(time) and is_out_of_date(time, milkings, now))
+  }
+
+  times = milkings.map(milking => milking.time).filter(time => time <= now)
+  latest = times.max() else return []
+  if now - latest > longest_pause_in_milking { [:old_milkings(latest)] } else { [] }
 }
 
 fn doubtful_releases(recent: [Milking], releases: Releases) -> List<Warning> {
