@@ -85,3 +85,8 @@ grep -v -e '^Premium:' -e '^plan ' out > warnings
 printf 'unmarked: Geertje 5.000\nlate: cells 1\nunknown: bertha\n' | diff - warnings
 tail -n 2 out > warnings
 printf 'plan guessed: Jet\nplan stopped: Kee\n' | diff - warnings
+
+# README.md's example builds as it stands.
+sed -n '/^```stet$/,/^```$/p' "$project"/README.md | grep -v '^```' > example
+{ cat example; echo 'fn main() {}'; } > src/main.stet
+stet build
