@@ -90,3 +90,61 @@ printf 'plan guessed: Jet\nplan stopped: Kee\n' | diff - warnings
 sed -n '/^```stet$/,/^```$/p' "$project"/README.md | grep -v '^```' > example
 { cat example; echo 'fn main() {}'; } > src/main.stet
 stet build
+
+# The example runs too, and a program can print any warning just as the report words it.
+{ echo 'import time'; cat example -; } > src/main.stet <<'END'
+
+const milkings: [u8] = embed "milkings.csv"
+const samples: [u8] = embed "samples.csv"
+const collections: [u8] = embed "collections.csv"
+const terms_file: [u8] = embed "terms.json"
+
+fn main() {
+  terms = tankbands.read_terms(terms_file.utf8_lossy())
+  var records = Records {
+    milkings: tankbands.read_milkings(milkings.utf8_lossy()),
+    samples: tankbands.read_samples(samples.utf8_lossy()),
+    collections: tankbands.read_collections(collections.utf8_lossy()),
+  }
+
+  now = time.parse("2027-01-07T17:00:00+01:00") else panic("that's a time")
+  releases: tankbands.Releases = Map.of_pairs([("Geertje", now - 26h), ("Anna", now + 36h)])
+  plan = Forecast(records, terms, now, next_collection: now + 12h, releases: releases)
+  for warning in plan.warnings { Console.print("{warning}") }
+
+  // The example goes by the real clock, so it gets records that are old on any day.
+  records.milkings = [tankbands.Milking { cow: "Ida", time: Moment.epoch(), litres: 0, withhold: true }]
+  records.samples.clear()
+  records.collections.clear()
+  print_advice(records, terms, Clock.now() + 24h)
+}
+END
+
+cat > advice <<'END'
+Check the records: The latest milking was at 1970-01-01T00:00:00Z, over 12 hours ago. Any milk since then is left out.
+The tank is empty.
+END
+
+cp "$project"/demo/* src/
+echo 'Geertje,2027-01-06T12:11:00+01:00,5,no' >> src/milkings.csv
+stet run src/main.stet > out
+cat - advice <<'END' | diff - out
+The latest milking was at 2027-01-06T17:33:00Z, over 12 hours ago. Any milk since then is left out.
+Anna has an unmarked milking at 2027-01-06T16:05:00Z (15.1 L), before her release.
+Geertje has an unmarked milking at 2027-01-06T11:11:00Z (5 L), before her release.
+Geertje was still marked at 2027-01-06T17:11:00Z, after her release.
+Geertje has an unmarked milking at 2027-01-06T11:11:00Z (5 L), between marked ones.
+END
+
+# These slips add the other four kinds, and one has a name that could send codes to the terminal.
+sed 's/,265$/,/' "$project"/demo/collections.csv > src/collections.csv
+sed 's/Bertha/bertha/' "$project"/demo/samples.csv > src/samples.csv
+printf 'J\033[2Jet,2027-01-06T18:00:00+01:00,6,no\n' >> src/milkings.csv
+echo 'Kee,2027-01-06T04:59:59+01:00,8,no' >> src/milkings.csv
+"$PROGRAM" --milkings src/milkings.csv --samples src/samples.csv --collections src/collections.csv \
+  --terms src/terms.json --at 2027-01-07T17:00:00+01:00 --next-collection 2027-01-08T05:00:00+01:00 \
+  --release Geertje=2027-01-06T15:00:00+01:00 --release Anna=2027-01-09T05:00:00+01:00 > report
+sed '1,/^Check the records:$/d' report > warnings
+[ "$(wc -l < warnings)" -eq 9 ] || { echo "expected 9 warnings, but got: $(cat report)"; exit 1; }
+stet run src/main.stet > out
+cat warnings advice | diff - out
