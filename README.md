@@ -174,8 +174,9 @@ two: the marked part, and then the released one. `forecast.staying_out()` has ju
 the whole tank at collection, and `milked` and `expected` are the report's two lines of volumes.
 Besides `Repeated` and `NoEvidence`, a plan can fail with `CollectionOutOfRange` or `TooMuchMilk`.
 
-`forecast.warnings` has the report's warnings, in the same order. Each is a `Warning`:
-`:old_milkings(latest)`, `:missed_mark(milking)`, `:late_result(measure, collections)`, `:unknown_cow(cow)`, or in a plan,
+`forecast.warnings` has the report's warnings, in the same order, and `"{warning}"` gives one in the
+report's words. Each is a `Warning`: `:old_milkings(latest)`, `:missed_mark(milking)`,
+`:late_result(measure, collections)`, `:unknown_cow(cow)`, or in a plan,
 `:unmarked_before_release(milking)`, `:marked_after_release(milking)`, `:stopped_milking(cow)` or
 `:guessed_milk(cow)`.
 

@@ -10,6 +10,7 @@ import ./formats
 import ./herd { NoEvidence }
 import ./milk { Cow }
 import ./report
+import ./wording { timestamp }
 
 // Predicts the quality band of the next tank of milk.
 data Options {
@@ -97,15 +98,15 @@ fn read_forecast(options: Options, releases: Releases) -> Forecast {
   Forecast(records, terms, now, max_age, options.next_collection, releases) catch e {
     fail match e {
       Repeated(:milking(cow, at)) =>
-        refusal_in(options.milkings, "cow {cow} has two milkings at {report.timestamp(at)}")
+        refusal_in(options.milkings, "cow {cow} has two milkings at {timestamp(at)}")
       Repeated(:collection(at)) =>
-        refusal_in(options.collections, "there are two collections at {report.timestamp(at)}")
+        refusal_in(options.collections, "there are two collections at {timestamp(at)}")
       NoEvidence(missing) => refusal_in(
         options.samples,
         "cow {missing.cow} has no sample of {missing.measure.name}, and no tank result can stand in",
       )
       CollectionOutOfRange(asked) => Refusal {
-        message: "--next-collection: must be after {report.timestamp(asked.now)}, by 7 days at most",
+        message: "--next-collection: must be after {timestamp(asked.now)}, by 7 days at most",
       }
       TooMuchMilk(excess) =>
         refusal_in(options.milkings, "cow {excess.cow} is expected to give over a million litres")

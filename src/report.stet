@@ -1,16 +1,15 @@
 // Words a forecast for the farmer. Names come from files, so they're made safe for a terminal.
 import printf { replace_control_chars }
-import time
 import unicode
 import ./buyer { Band }
 import ./diversion { Advice, Diversion }
 import ./forecast { Forecast, Outcome }
 import ./grading { Grade, Window }
 import ./herd { Estimate, Source }
-import ./milk { Cow, Litres, Milking, cow_order }
+import ./milk { Cow, Milking, cow_order }
 import ./quality { Hundredths, Level, Measure }
 import ./tank { Volumes }
-import ./warnings { Warning }
+import ./wording { litres, timestamp }
 
 pub fn describe_outcome(forecast: Forecast, outcome: Outcome) -> Text {
   start = if forecast.last_collection is some(emptied) {
@@ -177,37 +176,11 @@ fn describe_doubt(source: Source) -> Text? {
 // Returns an empty text if there are no warnings.
 pub fn describe_warnings(forecast: Forecast) -> Text {
   if forecast.warnings.is_empty() { return "" }
-  lines = forecast.warnings.map(warning => replace_control_chars(describe_warning(warning)))
+  lines = forecast.warnings.map(warning => "{warning}")
   "\nCheck the records:\n{lines.join("\n")}\n"
 }
 
-fn describe_warning(warning: Warning) -> Text {
-  match warning {
-    :old_milkings(latest) => "The latest milking was at {timestamp(latest)}, over 12 hours ago. "
-      + "Any milk since then is left out."
-    :unmarked_before_release(milking) => "{describe_unmarked(milking)}, before her release."
-    :marked_after_release(milking) =>
-      "{milking.cow} was still marked at {timestamp(milking.time)}, after her release."
-    :missed_mark(milking) => "{describe_unmarked(milking)}, between marked ones."
-    :late_result(measure, count) => {
-      span = if count == 1 { "collection" } else { "{count} collections" }
-      "No {measure.name} result for the last {span}. If the lab is late, the band may change."
-    }
-    :unknown_cow(cow) => "{cow} has a sample but no milking."
-    :stopped_milking(cow) => "{cow} has no milking in the last 24 hours, so no more is expected."
-    :guessed_milk(cow) => "{cow} has under 6 hours of milkings, so her expected milk is a guess."
-  }
-}
-
-fn describe_unmarked(milking: Milking) -> Text {
-  "{milking.cow} has an unmarked milking at {timestamp(milking.time)} ({litres(milking.litres)})"
-}
-
-pub fn timestamp(moment: Moment) -> Text { "{time.Timestamp.of(moment)}" }
-
 fn band_name(band: Band) -> Text { replace_control_chars(band.name) }
-
-fn litres(volume: Litres) -> Text { "{volume.text().without_trailing_zeros()} L" }
 
 table unit(measure: Measure) -> Str {
   :fat or :protein => "%"

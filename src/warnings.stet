@@ -1,9 +1,11 @@
 // Finds signs that the records may be misleading the forecast. The records can't say what really
 // happened, so nothing here corrects them or refuses them.
+import printf { replace_control_chars }
 import ./expected { Releases, basis_of, has_stopped, is_guessed, milkings_of }
 import ./herd { Freshness }
 import ./milk { Collection, Cow, Milking, Sample, cow_order, has_distinct_milkings }
 import ./quality { Measure }
+import ./wording { litres, timestamp }
 
 pub type Warning =
   | old_milkings(latest: Moment)                      // The herd's latest is over 12 hours old.
@@ -14,6 +16,34 @@ pub type Warning =
   | unknown_cow(Cow)                                  // A name with a fresh sample, but no milking.
   | stopped_milking(Cow)                              // In a plan, her latest is over 24 hours old.
   | guessed_milk(Cow)                                 // In a plan, she has under 6 hours to go by.
+
+// A warning prints as its line of the report. Names come from files, so they're made safe for a
+// terminal.
+pub Warning is Shown {
+  fn text(self) -> Text { replace_control_chars(describe_warning(self)) }
+}
+
+fn describe_warning(warning: Warning) -> Text {
+  match warning {
+    :old_milkings(latest) => "The latest milking was at {timestamp(latest)}, over 12 hours ago. "
+      + "Any milk since then is left out."
+    :unmarked_before_release(milking) => "{describe_unmarked(milking)}, before her release."
+    :marked_after_release(milking) =>
+      "{milking.cow} was still marked at {timestamp(milking.time)}, after her release."
+    :missed_mark(milking) => "{describe_unmarked(milking)}, between marked ones."
+    :late_result(measure, count) => {
+      span = if count == 1 { "collection" } else { "{count} collections" }
+      "No {measure.name} result for the last {span}. If the lab is late, the band may change."
+    }
+    :unknown_cow(cow) => "{cow} has a sample but no milking."
+    :stopped_milking(cow) => "{cow} has no milking in the last 24 hours, so no more is expected."
+    :guessed_milk(cow) => "{cow} has under 6 hours of milkings, so her expected milk is a guess."
+  }
+}
+
+fn describe_unmarked(milking: Milking) -> Text {
+  "{milking.cow} has an unmarked milking at {timestamp(milking.time)} ({litres(milking.litres)})"
+}
 
 // A mark from longer before a milking is taken to belong to another treatment.
 const longest_gap_in_treatment = 48h
