@@ -1,7 +1,7 @@
 // Finds signs that the records may be misleading the forecast. The records can't say what really
 // happened, so nothing here corrects them or refuses them.
 import printf { replace_control_chars }
-import ./expected { Releases, basis_of, has_stopped, is_guessed, milkings_of }
+import ./expected { Releases, basis_of, ends_marked, has_stopped, is_guessed, milkings_of }
 import ./herd { Freshness }
 import ./milk { Collection, Cow, Milking, Sample, cow_order, has_distinct_milkings }
 import ./quality { Measure }
@@ -70,12 +70,25 @@ pub fn find_warnings(
     )
   }
 
-  old_milkings(milkings, freshness.now)
-    + doubtful_releases(recent, releases)
-    + missed_marks(uncollected, milkings, freshness.now)
-    + late_results(past_collections)
-    + unknown_cows(milkings, past_samples, freshness)
-    + doubtful_rates(recent, freshness.now)
+  behind = old_milkings(milkings, freshness.now)
+  released = doubtful_releases(recent, releases)
+  missed = missed_marks(uncollected, milkings, freshness.now)
+  late = late_results(past_collections)
+  unknown = unknown_cows(milkings, past_samples, freshness)
+  rates = doubtful_rates(recent, freshness.now)
+
+  spec all = behind + released + missed + late + unknown + rates
+  prove every warning: Warning {
+    all.has(warning)
+      == (behind.has(warning)
+        or released.has(warning)
+        or missed.has(warning)
+        or late.has(warning)
+        or unknown.has(warning)
+        or rates.has(warning))
+  }
+
+  behind + released + missed + late + unknown + rates
 }
 
 fn old_milkings(milkings: [Milking], now: Moment) -> List<Warning> {
@@ -93,29 +106,81 @@ fn doubtful_releases(recent: [Milking], releases: Releases) -> List<Warning> {
   proved require has_distinct_milkings(recent)
   claim are_in_order(result)
   claim every warning: Warning {
-    result.has(warning) == match warning {
-      :unmarked_before_release(milking) => is_unmarked_before_release(milking, recent, releases)
-      :marked_after_release(milking) => is_marked_after_release(milking, recent, releases)
-      else => false
-    }
+    result.has(warning) == doubts_a_release(warning, recent, releases)
   }
 
   by_cow = recent.filter(milking => releases.has(milking.cow)).group_by(milking => milking.cow)
   cows = by_cow.keys().sorted_by(cow => cow_order(cow))
+  prove cows.all_distinct(cow => cow)
+  prove every later in 0..cows.size {
+    every earlier in 0..later { is_listed_before(cows[earlier], cows[later]) }
+  }
+
+  prove every milking in recent {
+    if releases.has(milking.cow) { cows.has(milking.cow) }
+  }
 
   var warnings = List<Warning>()
-  for cow in cows {
+  for at, cow in cows {
+    invariant are_in_order(warnings)
+    invariant every warning: Warning {
+      warnings.has(warning)
+        == (doubts_a_release(warning, recent, releases)
+          and released_cow(warning) is some(named)
+          and cows[..at].has(named))
+    }
+
     own = by_cow.get(cow) else panic("she's one of the keys")
     release = releases.get(cow) else panic("only released cows were grouped")
+    prove own == milkings_of(cow, recent) by { keeps_her_milkings(cow, recent, releases) }
 
-    before = own.filter(milking => milking.time < release)
-    if before.max_by(milking => milking.time) is some(last) and not last.withhold {
-      warnings.push(:unmarked_before_release(last))
+    hers = check_release(own, release)
+    prove every warning: Warning {
+      hers.has(warning)
+        == (doubts_a_release(warning, recent, releases) and released_cow(warning) == cow)
     }
 
-    if own.max_by(milking => milking.time) is some(last) and last.withhold and last.time > release {
-      warnings.push(:marked_after_release(last))
+    prove every earlier in warnings {
+      released_cow(earlier) is some(named) and is_listed_before(named, cow)
     }
+
+    prove every later in hers { released_cow(later) == cow }
+    prove every earlier in warnings {
+      every later in hers { comes_before(earlier, later) }
+    }
+
+    warnings += hers
+  }
+
+  warnings
+}
+
+// Leaving out the cows that aren't released loses none of a released cow's milkings.
+proof fn keeps_her_milkings(cow: Cow, recent: [Milking], releases: Releases) {
+  require releases.has(cow)
+  claim milkings_of(cow, recent.filter(milking => releases.has(milking.cow)))
+    == milkings_of(cow, recent)
+
+  if recent.size > 0 { keeps_her_milkings(cow, recent[..recent.size - 1], releases) }
+}
+
+// `own` is one cow's recent milkings.
+fn check_release(own: [Milking], release: Moment) -> List<Warning> {
+  proved require own.all_distinct(milking => milking.time)
+  proved require every milking in own { milking.cow == own[0].cow }
+  claim are_in_order(result)
+  claim every warning: Warning {
+    result.has(warning) == doubts_her_release(warning, own, release)
+  }
+
+  var warnings = List<Warning>()
+  before = own.filter(milking => milking.time < release)
+  if before.max_by(milking => milking.time) is some(last) and not last.withhold {
+    warnings.push(:unmarked_before_release(last))
+  }
+
+  if own.max_by(milking => milking.time) is some(last) and last.withhold and last.time > release {
+    warnings.push(:marked_after_release(last))
   }
 
   warnings
@@ -300,8 +365,8 @@ pub spec fn is_called_for(
 ) -> Bool {
   match warning {
     :old_milkings(latest) => is_out_of_date(latest, milkings, freshness.now)
-    :unmarked_before_release(milking) => is_unmarked_before_release(milking, recent, releases)
-    :marked_after_release(milking) => is_marked_after_release(milking, recent, releases)
+    :unmarked_before_release(_) | :marked_after_release(_) =>
+      doubts_a_release(warning, recent, releases)
     :missed_mark(milking) =>
       uncollected.has(milking) and is_missed_mark(milking, milkings, freshness.now)
     :late_result(measure, count) =>
@@ -309,6 +374,44 @@ pub spec fn is_called_for(
     :unknown_cow(cow) => is_unknown(cow, milkings, past_samples, freshness)
     :stopped_milking(cow) => has_stopped(milkings_of(cow, recent), freshness.now)
     :guessed_milk(cow) => is_guessed(milkings_of(cow, recent), freshness.now)
+  }
+}
+
+// If her latest milking disagrees with her release, a warning names her.
+pub proof fn names_her(cow: Cow, warnings: [Warning], recent: [Milking], releases: Releases) {
+  require every warning: Warning {
+    if doubts_a_release(warning, recent, releases) { warnings.has(warning) }
+  }
+
+  spec own = milkings_of(cow, recent)
+  claim if releases.get(cow) is some(release)
+      and own.size > 0
+      and not ends_marked(own)
+      and every milking in own { milking.time < release } {
+    any warning in warnings {
+      warning is :unmarked_before_release(named) and named.cow == cow
+    }
+  }
+
+  claim if releases.get(cow) is some(release)
+      and ends_marked(own)
+      and any milking in own { milking.time > release } {
+    any warning in warnings { warning is :marked_after_release(named) and named.cow == cow }
+  }
+
+  if own.max_by(milking => milking.time) is some(last) and releases.get(cow) is some(release) {
+    prove if not ends_marked(own) and last.time < release {
+      doubts_a_release(:unmarked_before_release(last), recent, releases)
+    }
+  }
+
+  prove every last in own {
+    if releases.get(cow) is some(release)
+        and last.withhold
+        and last.time > release
+        and every other in own { other.time <= last.time } {
+      doubts_a_release(:marked_after_release(last), recent, releases)
+    }
   }
 }
 
@@ -358,28 +461,32 @@ spec fn is_out_of_date(latest: Moment, milkings: [Milking], now: Moment) -> Bool
     and every milking in milkings { not (latest < milking.time <= now) }
 }
 
-// Whether this is her last recent milking before her release, and is unmarked.
-spec fn is_unmarked_before_release(
-  milking: Milking,
-  recent: [Milking],
-  releases: Releases,
-) -> Bool {
-  release = releases.get(milking.cow) else return false
-  recent.has(milking)
-    and not milking.withhold
-    and milking.time < release
-    and every other in recent {
-      other.cow != milking.cow or not (milking.time < other.time < release)
-    }
+spec fn doubts_a_release(warning: Warning, recent: [Milking], releases: Releases) -> Bool {
+  cow = released_cow(warning) else return false
+  release = releases.get(cow) else return false
+  doubts_her_release(warning, milkings_of(cow, recent), release)
 }
 
-// Whether this is her latest recent milking, and is marked and after her release.
-spec fn is_marked_after_release(milking: Milking, recent: [Milking], releases: Releases) -> Bool {
-  release = releases.get(milking.cow) else return false
-  recent.has(milking)
-    and milking.withhold
-    and milking.time > release
-    and every other in recent { other.cow != milking.cow or other.time <= milking.time }
+// The cow that a warning names, if it's about a release.
+spec fn released_cow(warning: Warning) -> Cow? {
+  match warning {
+    :unmarked_before_release(milking) | :marked_after_release(milking) => milking.cow
+    else => none
+  }
+}
+
+spec fn doubts_her_release(warning: Warning, own: [Milking], release: Moment) -> Bool {
+  match warning {
+    :unmarked_before_release(last) => own.has(last)
+      and not last.withhold
+      and last.time < release
+      and every other in own { not (last.time < other.time < release) }
+    :marked_after_release(last) => own.has(last)
+      and last.withhold
+      and last.time > release
+      and every other in own { other.time <= last.time }
+    else => false
+  }
 }
 
 spec fn is_missed_mark(milking: Milking, milkings: [Milking], now: Moment) -> Bool {
