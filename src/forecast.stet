@@ -10,7 +10,7 @@ import ./herd { Freshness, Herd, NoEvidence, can_be_estimated, estimate_herd, is
 import ./milk { Collection, Cow, Milking, Sample, has_distinct_milkings }
 import ./quality { Level, Measure, Quality }
 import ./tank { Tank, Volumes }
-import ./warnings { Warning, are_in_order, find_warnings, is_called_for, names_her }
+import ./warnings { Warning, are_in_order, doubted_cows_are_named, find_warnings, is_called_for }
 
 // The lists may be in any order, and may go back as far as you like.
 pub data Records { milkings: List<Milking>, samples: List<Sample>, collections: List<Collection> }
@@ -184,28 +184,14 @@ pub fn Forecast.new(
   grading = Grading(terms, collections)
   warnings =
     find_warnings(milkings, recent, records.milkings, samples, collections, age_limit, releases)
+  proof doubted_cows_are_named(warnings, recent, releases)
   prove every milking in expected {
     if not milking.withhold
         and releases.get(milking.cow) is some(release)
         and release >= milking.time {
-      any warning in warnings {
-        warning is :unmarked_before_release(named) and named.cow == milking.cow
-      }
+      own = milkings_of(milking.cow, recent)
+      own.size > 0 and not ends_marked(own) and every milked in own { milked.time < release }
     }
-  } by {
-    names_her(milking.cow, warnings, recent, releases)
-  }
-
-  prove every milking in recent {
-    if ends_marked(milkings_of(milking.cow, recent))
-        and releases.get(milking.cow) is some(release)
-        and release < milking.time {
-      any warning in warnings {
-        warning is :marked_after_release(named) and named.cow == milking.cow
-      }
-    }
-  } by {
-    names_her(milking.cow, warnings, recent, releases)
   }
 
   Forecast {

@@ -77,6 +77,7 @@ pub fn find_warnings(
   unknown = unknown_cows(milkings, past_samples, freshness)
   rates = doubtful_rates(recent, freshness.now)
 
+  // Without this step, the prover gets lost among so many lists.
   spec all = behind + released + missed + late + unknown + rates
   prove every warning: Warning {
     all.has(warning)
@@ -112,10 +113,6 @@ fn doubtful_releases(recent: [Milking], releases: Releases) -> List<Warning> {
   by_cow = recent.filter(milking => releases.has(milking.cow)).group_by(milking => milking.cow)
   cows = by_cow.keys().sorted_by(cow => cow_order(cow))
   prove cows.all_distinct(cow => cow)
-  prove every later in 0..cows.size {
-    every earlier in 0..later { is_listed_before(cows[earlier], cows[later]) }
-  }
-
   prove every milking in recent {
     if releases.has(milking.cow) { cows.has(milking.cow) }
   }
@@ -140,6 +137,7 @@ fn doubtful_releases(recent: [Milking], releases: Releases) -> List<Warning> {
         == (doubts_a_release(warning, recent, releases) and released_cow(warning) == cow)
     }
 
+    // Hers come after those of the cows before her.
     prove every earlier in warnings {
       released_cow(earlier) is some(named) and is_listed_before(named, cow)
     }
@@ -377,40 +375,46 @@ pub spec fn is_called_for(
   }
 }
 
-// If her latest milking disagrees with her release, a warning names her.
-pub proof fn names_her(cow: Cow, warnings: [Warning], recent: [Milking], releases: Releases) {
+// If a cow's latest milking disagrees with her release, a warning names her.
+pub proof fn doubted_cows_are_named(warnings: [Warning], recent: [Milking], releases: Releases) {
   require every warning: Warning {
     if doubts_a_release(warning, recent, releases) { warnings.has(warning) }
   }
 
-  spec own = milkings_of(cow, recent)
-  claim if releases.get(cow) is some(release)
-      and own.size > 0
-      and not ends_marked(own)
-      and every milking in own { milking.time < release } {
-    any warning in warnings {
-      warning is :unmarked_before_release(named) and named.cow == cow
-    }
-  }
-
-  claim if releases.get(cow) is some(release)
-      and ends_marked(own)
-      and any milking in own { milking.time > release } {
-    any warning in warnings { warning is :marked_after_release(named) and named.cow == cow }
-  }
-
-  if own.max_by(milking => milking.time) is some(last) and releases.get(cow) is some(release) {
-    prove if not ends_marked(own) and last.time < release {
-      doubts_a_release(:unmarked_before_release(last), recent, releases)
-    }
-  }
-
-  prove every last in own {
+  claim every cow: Cow {
+    own = milkings_of(cow, recent)
     if releases.get(cow) is some(release)
-        and last.withhold
-        and last.time > release
-        and every other in own { other.time <= last.time } {
-      doubts_a_release(:marked_after_release(last), recent, releases)
+        and own.size > 0
+        and not ends_marked(own)
+        and every milking in own { milking.time < release } {
+      any warning in warnings {
+        warning is :unmarked_before_release(named) and named.cow == cow
+      }
+    }
+  } by {
+    if milkings_of(cow, recent).max_by(milking => milking.time) is some(last) {
+      prove if releases.get(cow) is some(release) and not last.withhold and last.time < release {
+        doubts_a_release(:unmarked_before_release(last), recent, releases)
+      }
+    }
+  }
+
+  claim every cow: Cow {
+    own = milkings_of(cow, recent)
+    if releases.get(cow) is some(release)
+        and ends_marked(own)
+        and any milking in own { milking.time > release } {
+      any warning in warnings { warning is :marked_after_release(named) and named.cow == cow }
+    }
+  } by {
+    spec hers = milkings_of(cow, recent)
+    prove every last in hers {
+      if releases.get(cow) is some(release)
+          and last.withhold
+          and last.time > release
+          and every other in hers { other.time <= last.time } {
+        doubts_a_release(:marked_after_release(last), recent, releases)
+      }
     }
   }
 }
@@ -461,6 +465,7 @@ spec fn is_out_of_date(latest: Moment, milkings: [Milking], now: Moment) -> Bool
     and every milking in milkings { not (latest < milking.time <= now) }
 }
 
+// Whether this is a warning about a release, and is called for.
 spec fn doubts_a_release(warning: Warning, recent: [Milking], releases: Releases) -> Bool {
   cow = released_cow(warning) else return false
   release = releases.get(cow) else return false
