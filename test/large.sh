@@ -58,6 +58,7 @@ expect_text 'Likely band: Premium'
 cp terms.json strict.json
 forecast --next-collection 2027-01-05T00:00:00Z
 expect_text 'Expected 1050000 L: 1049790 L in the tank and 210 L diverted'
+expect_text 'Expected to stay out, because marked: 7 (210 L)'
 expect_text 'No list of up to 5 sampled cows reaches a better band.'
 
 sed 's/"max_cells": 100/"max_cells": 106/' strict.json > terms.json
@@ -70,6 +71,8 @@ expect_text 'Likely band: Premium'
 releases=$(awk 'BEGIN { for (cow = 1; cow <= 5000; cow++) print "--release", cow "=2027-01-04T00:00:00Z" }')
 forecast --next-collection 2027-01-05T00:00:00Z $releases
 expect_text 'Expected 1050000 L: 1049820 L in the tank and 180 L diverted, of which 180 L is marked'
+expect_text 'Expected to stay out, because marked: 7 (180 L)'
+[ "$(grep -c 'before her release' out)" = 4999 ] || { echo 'wrong count of releases'; exit 1; }
 forecast --next-collection 2027-01-05T00:00:00Z $releases $(awk '$3 == "L" { print "--divert", $1 }' out)
 expect_text 'Likely band: Premium'
 mv strict.json terms.json
@@ -97,3 +100,9 @@ forecast --next-collection 2026-12-30T00:00:00Z
 expect_text 'Expected 86400 L: 0 L in the tank and 86400 L diverted'
 forecast --next-collection 2026-12-30T00:00:00Z --release 1=2026-12-29T18:00:00Z
 expect_text 'Expected 86400 L: 21600 L in the tank and 64800 L diverted'
+
+# A release in the middle of them gets one warning of each kind.
+forecast --next-collection 2026-12-30T00:00:00Z --release 1=2026-12-27T00:00:01Z
+expect_text '1 has an unmarked milking at 2026-12-27T00:00:00Z (1 L), before her release.'
+expect_text '1 was still marked at 2026-12-28T21:26:41Z, after her release.'
+[ "$(grep -c 'her release' out)" = 2 ] || { echo 'wrong count of releases'; exit 1; }
