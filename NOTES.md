@@ -5,6 +5,9 @@
   expected of her?** The warnings about a release apply "even if nothing is expected of the cow", but
   the same ticket keeps every refusal. So the command still refuses her name, as `--divert` does, and
   only the library gives her warnings.
+- **Should an accent make a name longer?** Length is counted in bytes, so Zoë is listed after Elsa, as
+  the second review found. That's kept for now, since the ticket leaves lists and old warnings as they
+  are.
 
 ## Rules that must always hold
 1. Milk that's marked for withholding, whether milked or expected, is never in the tank that's graded.

@@ -192,6 +192,8 @@ The milk:
   and for what's expected.
 - In a plan, unmarked milk that has been milked stays in the tank, whoever is diverted.
 - Each cow's expected milk, and how much of it is marked, are exactly what the rules in NOTES.md give.
+- `forecast.staying_out()` has each cow with marked expected milk once, and no other. Their litres add
+  up to the expected milk that's marked, whoever is diverted.
 - A release changes neither the milkings since the last collection nor any cow's expected total.
 
 The band:
@@ -221,11 +223,13 @@ Refusals and warnings:
     would give over a million litres.
 - A forecast has every warning that the rules in NOTES.md call for, once and in order, and no other,
   whatever the order of the records. All of the above holds whether there are warnings or not.
+- If a cow's release is at or after the collection, and any of her expected milk is unmarked, a
+  warning names her. So does one if her latest recent milking is marked and after her release.
 
 The proofs take your records and releases as true. They can't tell whether a cow is really being
-treated: after a missed mark or an old release, her milk counts as in the tank, often with no warning.
-And a list is proved to reach its band for the estimated tank. The real one differs if a sample is
-old, yields change or the file lacks the latest milkings.
+treated: after a missed mark or an old release, her milk counts as in the tank, and you're only warned
+if the records show it. And a list is proved to reach its band for the estimated tank. The real one
+differs if a sample is old, yields change or the file lacks the latest milkings.
 
 **Only tested:**
 - That a list is found whenever there is one, unless the search says that it was cut short. So "No
@@ -236,14 +240,15 @@ old, yields change or the file lacks the latest milkings.
 - Which reason a refusal gives, and the cow or time that it names.
 - Reading the files and the options, including the mark for withholding, the names that `--divert`
   accepts, and how `--release` is read and refused.
-- The order of `forecast.expected`.
-- The report, including that it lists each stale estimate and stand-in, its count of later
-  records, and that it prints each warning and still exits with 0.
+- The order of `forecast.expected` and `forecast.staying_out()`.
+- The report, including that it lists each stale estimate and stand-in, its line of cows that stay
+  out, its count of later records, and that it prints each warning and still exits with 0.
+- The words of each warning, and that the example above builds and prints them.
 
 **Checked as it runs:** the proofs don't rule out every crash. Some sums, indexes and lookups are
 still checked at run time, so a bug there would stop the program and not give a wrong answer.
 
 A million milkings from 5,000 cows take about a second and 200 MB, or 300 MB for a plan if they're
-all from the last 72 hours. The search for long lists in a large herd can run out of steps, and the
-report then says so. So can a search for five cows, if dozens have the very same milk, and with a
-geometric mean of 600 collections that can take half a minute.
+all from the last 72 hours, and 350 MB if every cow is released too. The search for long lists in a
+large herd can run out of steps, and the report then says so. So can a search for five cows, if dozens
+have the very same milk, and with a geometric mean of 600 collections that can take half a minute.
