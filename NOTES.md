@@ -1,14 +1,5 @@
 # Notes
 
-## Open questions about the spec
-- **Should the command accept a release for a cow that has only collected milkings, if nothing is
-  expected of her?** The warnings about a release apply "even if nothing is expected of the cow", but
-  the same ticket keeps every refusal. So the command still refuses her name, as `--divert` does, and
-  only the library gives her warnings.
-- **Should an accent make a name longer?** Length is counted in bytes, so Zoë is listed after Elsa, as
-  the second review found. That's kept for now, since the ticket leaves lists and old warnings as they
-  are.
-
 ## Rules that must always hold
 1. Milk that's marked for withholding, whether milked or expected, is never in the tank that's graded.
 2. The tank and the diverted milk add up exactly, both for what was milked and for what's expected.
@@ -74,7 +65,8 @@
   missed marks, by time and then by cow, then late results for fat, protein and cells, and then unknown
   names, by cow. Those about a plan's rates come last, together by cow.
 - One milking may get two kinds of warning.
-- Cows are listed with shorter names first, and then by character code, so Jet is before bertha.
+- Cows are listed with shorter names first, and then by character code, so Jet is before bertha. A
+  name's length is counted in bytes, so an accented letter counts as more than one.
 - The report gives every time in UTC.
 
 ### When planning
@@ -116,7 +108,8 @@
   is neither before nor after it.
 - A release changes no milking's mark, and no other warning.
 - In `--release COW=TIME`, the name is all that comes before the last `=`, spaces included.
-- The command refuses a release without `--next-collection`, one that isn't a name and a time, a cow
-  that's released twice, even for the same time, and a name that `--divert` would refuse.
+- The command refuses a release without `--next-collection`, one that isn't a name and a time, and a
+  cow that's released twice, even for the same time.
+- The command refuses a release for any name that `--divert` would refuse.
 - The library takes one time for each cow. It ignores a release without a plan, or for a name with
   no recent milking.
