@@ -1010,3 +1010,136 @@ test "that warning comes first, then those about releases by cow, and then the r
     ])
   })
 }
+
+test "a name's length is counted in bytes, so Zoë is listed after Elsa" with scenarios {
+  ending = """
+    Cows to sample:
+    Elsa  fat, protein, cells  stale sample from 2026-11-03T05:00:00Z
+    Zo\u{eb}   fat, protein, cells  no sample, so the last tank result stands in
+
+    """
+
+  with_demo(() => {
+    for file in ["m.csv", "s.csv"] {
+      edit_file(file, "Ida", "Zo\u{eb}")
+      edit_file(file, "Els", "Elsa")
+    }
+
+    result = plan()
+    expect result.stdout.ends_with(ending)
+    expect_warnings(result, [])
+  })
+}
+
+test "a visit of 0.1 L counts as a whole milking, and lowers her rate" with scenarios {
+  with_demo(() => {
+    add_row("m.csv", "Bertha,2027-01-07T04:50:00+01:00,0.1,no")
+    result = plan()
+    expect_lines(result, ["Expected 258.1 L:", "Likely band: Standard\n"])
+    expect_unmarked_milk("Bertha", "12.7")
+    expect result.stdout.contains(" 247  geometric") and not result.stdout.contains("To reach")
+    expect_warnings(result, [])
+  })
+}
+
+test "an unmarked visit of 0.1 L ends her withholding in a plan" with scenarios {
+  with_demo(() => {
+    add_row("m.csv", "Geertje,2027-01-06T18:15:00+01:00,0.1,no")
+    result = plan()
+    expect_lines(result, [
+      expected_line("271.2", "271.2", "0", "0"),
+      "To reach Standard, divert 2 cows from now on (46.7 L):\n",
+      "Bertha   25.7 L",
+      "Geertje    21 L",
+    ])
+
+    expect_staying_out(result, "")
+    expect_warnings(result, [])
+  })
+}
+
+test "copies of the milkings count twice if they're 20 seconds later" with scenarios {
+  with_demo(() => {
+    for row in milkings.utf8_lossy().lines()[1..] {
+      add_row("m.csv", row.replace(":00+01:00", ":20+01:00"))
+    }
+
+    result = plan()
+    expect_lines(result, [
+      "Milked 508.2 L:",
+      "Expected 825.1 L:",
+      "To reach Standard, divert 1 cow from now on (78.5 L):\n",
+      "Bertha  78.5 L",
+    ])
+
+    expect result.stdout.contains(", cells 235.\n")
+    expect_warnings(result, [])
+  })
+}
+
+test "with no collection yet, the tank has every milking and is graded by itself" with scenarios {
+  with_demo(() => {
+    edit_file("m.csv", "Ida,2027-01-06T07:33:00+01:00,11.5,no\n", "")
+    edit_file("m.csv", "Ida,2027-01-06T18:33:00+01:00,12.1,no\n", "")
+    write_file("c.csv", "time,litres,fat,protein,cells\n")
+    result = tankbands()
+    expect result.stdout.starts_with("Next tank: from the first milking to 2027-01-07T04:00:00Z\n")
+    expect_lines(result, [
+      "cells (1000/mL)   375      375  geometric, only 1 of 4 collections\n",
+      "Likely band: Reduced\n",
+      "To reach Premium, divert 1 cow (24.2 L):\n",
+      "Bertha  24.2 L",
+    ])
+
+    expect result.stdout.count("To reach") == 1 and result.stdout.contains(", cells 184.\n")
+    expect_warnings(result, [])
+  })
+}
+
+test "a tank result from years ago is believed, and the best band needs no advice" with scenarios {
+  with_demo(() => {
+    write_file(
+      "c.csv",
+      "time,litres,fat,protein,cells\n2020-01-06T05:00:00+01:00,251,4.40,3.51,65\n",
+    )
+    result = plan()
+    expect_lines(result, ["cells (1000/mL)   343      149", "Likely band: Premium\n"])
+    expect not result.stdout.contains("To reach") and not result.stdout.contains("\nNo list")
+    expect_warnings(result, [])
+  })
+}
+
+test "a cow may be suggested for a measure that she was never sampled for" with scenarios {
+  with_demo(() => {
+    edit_file("s.csv", "3.49,410", "3.49,")
+    edit_file("s.csv", "Bertha,2027-01-05T17:00:00+01:00,,,1850\n", "")
+    edit_file("s.csv", ",720", ",72")
+    edit_file("c.csv", ",265", ",900")
+    edit_file("t.json", "250", "305")
+    result = plan()
+    expect result.stdout.contains(" 314  geometric")
+    expect_lines(result, [
+      "Likely band: Reduced\n",
+      """
+        To reach Standard, divert 1 cow from now on (25.7 L):
+        Cow       Milk   Fat  Protein            Cells
+        Bertha  25.7 L  4.31     3.49  900 (no sample)
+        That leaves 458.8 L in the tank, with rolling fat 4.39, protein 3.53, cells 301.
+        """,
+    ])
+
+    expect_warnings(result, [])
+  })
+}
+
+test "files with semicolons and decimal commas give the same plan" with scenarios {
+  with_demo(() => {
+    with_commas = plan()
+    for file in ["m.csv", "s.csv", "c.csv"] {
+      edit_file(file, ",", ";")
+      edit_file(file, ".", ",")
+    }
+
+    expect plan() == with_commas
+  })
+}

@@ -24,6 +24,12 @@ expect_text() {
 expect_exit 0 --at 2027-01-07T05:00:00+01:00
 expect_text out 'Likely band: Reduced'
 
+# A report that can't be written isn't a success. Every write to /dev/full finds the disk full.
+ln -sf /dev/full out
+expect_exit 3 --at 2027-01-07T05:00:00+01:00 --next-collection 2027-01-08T05:00:00+01:00
+rm out
+grep -q '^tankbands: the output is incomplete' err || { echo "wrong message: $(cat err)"; exit 1; }
+
 # With no --at, the real clock sets the time, so a milking far in the future is left out.
 echo 'Anna,9999-01-01T00:00:00Z,10,no' >> milkings.csv
 expect_exit 0
