@@ -152,7 +152,7 @@ pub fn Forecast.new(
   if next_collection is some(due) {
     if not (0s < due - now <= 24h * 7) { fail CollectionOutOfRange { now, next_collection: due } }
     recent = recent_milkings(records.milkings, now)
-    refuse_repeats(recent, [])
+    refuse_repeated_milkings(recent)
     expected = expected_milkings(recent, now, due, releases)
   }
 
@@ -164,7 +164,8 @@ pub fn Forecast.new(
   })
 
   prove milkings == uncollected
-  refuse_repeats(milkings, collections)
+  refuse_repeated_milkings(milkings)
+  refuse_repeated_collections(collections)
 
   prove recent == lately
   prove if next_collection is some(due) {
@@ -239,8 +240,8 @@ spec fn can_be_planned(
     }
 }
 
-fn refuse_repeats(milkings: [Milking], collections: [Collection]) {
-  claim succeeds == (has_distinct_milkings(milkings) and has_distinct_times(collections))
+fn refuse_repeated_milkings(milkings: [Milking]) {
+  claim succeeds == has_distinct_milkings(milkings)
 
   var milked = Set<(Cow, Moment)>()
   for at, milking in milkings {
@@ -252,6 +253,10 @@ fn refuse_repeats(milkings: [Milking], collections: [Collection]) {
     if milked.has(key) { fail Repeated.milking(milking.cow, milking.time) }
     milked.add(key)
   }
+}
+
+fn refuse_repeated_collections(collections: [Collection]) {
+  claim succeeds == has_distinct_times(collections)
 
   var collected = Set<Moment>()
   for at, collection in collections {
