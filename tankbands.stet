@@ -14,11 +14,12 @@ import ./src/grading
 import ./src/herd
 import ./src/milk
 import ./src/quality
+import ./src/snapshot
 import ./src/tank
 import ./src/warnings
 
 // The farm's records.
-pub type Records = forecasting.Records
+pub type Records = snapshot.Records
 pub type Milking = milk.Milking
 pub type Sample = milk.Sample
 pub type Collection = milk.Collection
@@ -56,7 +57,7 @@ pub type Window = grading.Window
 pub type Portion = average.Portion
 
 // Why records are refused.
-pub type Repeated = forecasting.Repeated
+pub type Repeated = snapshot.Repeated
 pub type NoEvidence = herd.NoEvidence
 pub type CollectionOutOfRange = forecasting.CollectionOutOfRange
 pub type TooMuchMilk = expected.TooMuchMilk

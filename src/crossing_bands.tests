@@ -4,9 +4,10 @@ import random { Rng }
 import ./buyer { Band, Bands, Terms }
 import ./diversion { suggest }
 import ./farms { TestCow, farm, now, simple_terms }
-import ./forecast { Forecast, Records }
+import ./forecast { Forecast }
 import ./milk { Cow, Litres }
 import ./quality { Hundredths }
+import ./snapshot { Records }
 
 const names: List<Cow> = ["a", "b", "c", "d", "e", "f"]
 

@@ -6,10 +6,11 @@ import ./average { Average }
 import ./buyer { Band, Rule, Terms }
 import ./diversion { suggest }
 import ./farms { hour, now }
-import ./forecast { Forecast, Records }
+import ./forecast { Forecast }
 import ./milk { Collection, Cow, Milking, Sample, Volume }
 import ./quality { ByMeasure, CellCount, Percent, Readings }
 import ./report
+import ./snapshot { Records }
 
 const names: List<Cow> = ["a", "b", "c", "d", "e"]
 const volumes: List<Volume> = [0.001, 0.002, 12, 999_999.999, 1_000_000]

@@ -1,8 +1,8 @@
 // Small farms for tests. The tank was last collected at hour 0, and the forecast is for hour 72.
 import ./buyer { Band, Rule, Terms }
-import ./forecast { Records }
 import ./milk { Collection, Cow, Milking, Sample, Volume }
 import ./quality { ByMeasure, CellCount, Percent, Readings }
+import ./snapshot { Records }
 
 pub fn hour(number: Int) -> Moment { Moment.epoch() + 1h * number }
 

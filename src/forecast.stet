@@ -9,15 +9,12 @@ import ./grading { Grade, Grading, follows_terms, has_distinct_times, has_latest
 import ./herd { Freshness, Herd, NoEvidence, can_be_estimated, estimate_herd, is_estimated_from }
 import ./milk { Collection, Cow, Milking, Sample, has_distinct_milkings }
 import ./quality { Level, Measure, Quality }
+import ./snapshot {
+  Records, Repeated, Snapshot, count_future_records, latest_time, refuse_repeated_collections,
+  refuse_repeated_milkings, spec_of_snapshot,
+}
 import ./tank { Tank, Volumes }
 import ./warnings { Warning, are_in_order, doubted_cows_are_named, find_warnings, is_called_for }
-
-// The lists may be in any order, and may go back as far as you like.
-pub data Records { milkings: List<Milking>, samples: List<Sample>, collections: List<Collection> }
-
-// A record that's listed twice would be counted twice, and of two copies of a milking, only one
-// might carry the mark for withholding.
-pub type Repeated = milking(cow: Cow, time: Moment) | collection(time: Moment)
 
 // The next collection isn't after the time of the forecast, or is more than 7 days after it.
 pub data CollectionOutOfRange { now: Moment, next_collection: Moment }
@@ -63,30 +60,31 @@ pub fn Forecast.new(
   next_collection: Moment? = none,
   releases: Releases = Releases(),
 ) -> Forecast fails Repeated | NoEvidence | CollectionOutOfRange | TooMuchMilk {
-  spec uncollected = records.milkings.filter(milking => is_uncollected(milking, records, now))
-  spec lately =
-    records.milkings.filter(milking => next_collection is not none and is_recent(milking, now))
-  spec past_samples = records.samples.filter(sample => sample.time <= now)
-  spec past_collections = records.collections.filter(collection => collection.time <= now)
+  spec is_plan = next_collection is not none
+  spec snapshot_spec =
+    spec_of_snapshot(records, Freshness { now, max_age: max_sample_age }, is_plan)
 
-  claim if succeeds { result.now == now and result.milkings == uncollected }
+  claim if succeeds {
+    result.now == now and result.milkings == snapshot_spec.uncollected
+  }
+
   claim if succeeds { result.next_collection == next_collection }
 
   // A plan expects of each cow what her own recent milkings and her release call for.
   claim if succeeds and next_collection is some(due) {
-    is_expected_from(result.expected, lately, now, due, releases)
+    is_expected_from(result.expected, snapshot_spec.recent, now, due, releases)
   }
 
   // No release adds milk or loses any.
   claim if succeeds and next_collection is some(due) {
-    has_each_total(result.expected, lately, now, due)
+    has_each_total(result.expected, snapshot_spec.recent, now, due)
   }
 
   // None of a treated cow's expected milk is let into the tank, unless she herself is released in
   // time for the collection.
   claim if succeeds and next_collection is some(due) {
     every milking in result.expected {
-      if ends_marked(milkings_of(milking.cow, lately)) and not milking.withhold {
+      if ends_marked(milkings_of(milking.cow, snapshot_spec.recent)) and not milking.withhold {
         releases.get(milking.cow) is some(release) and release < due
       }
     }
@@ -94,21 +92,22 @@ pub fn Forecast.new(
 
   // Each measure is averaged by the buyer's rule for it, over its own latest results up to `now`.
   claim if succeeds { follows_terms(result.grading, terms) }
-  claim if succeeds { has_latest_results(result.grading, past_collections) }
+  claim if succeeds {
+    has_latest_results(result.grading, snapshot_spec.past_collections)
+  }
 
   // A cow's estimates come from her own samples up to `now`, and are marked by the caller's limit.
-  spec freshness = Freshness { now, max_age: max_sample_age }
   claim if succeeds {
-    is_estimated_from(result.herd, past_samples, past_collections, freshness)
+    is_estimated_from(
+      result.herd, snapshot_spec.past_samples, snapshot_spec.past_collections,
+      snapshot_spec.freshness,
+    )
   }
 
   // There's every warning that the records call for, once and in order, and no other.
   claim if succeeds {
     are_in_order(result.warnings) and every warning: Warning {
-      result.warnings.has(warning) == is_called_for(
-        warning, uncollected, lately, records.milkings, past_samples, past_collections, freshness,
-        releases,
-      )
+      result.warnings.has(warning) == is_called_for(warning, snapshot_spec, releases)
     }
   }
 
@@ -125,8 +124,8 @@ pub fn Forecast.new(
 
   // Nor does it count in silence on the milk of a marked cow that's been milked since her release.
   claim if succeeds {
-    every milking in lately {
-      if ends_marked(milkings_of(milking.cow, lately))
+    every milking in snapshot_spec.recent {
+      if ends_marked(milkings_of(milking.cow, snapshot_spec.recent))
           and releases.get(milking.cow) is some(release)
           and release < milking.time {
         any warning in result.warnings {
@@ -139,72 +138,69 @@ pub fn Forecast.new(
   // Records are refused for a repeat, for unmarked milk that nothing is known of, or for a plan
   // that can't be made, and only then.
   claim succeeds
-    == (has_distinct_milkings(uncollected)
-      and has_distinct_times(past_collections)
-      and (every milking in uncollected {
-        milking.withhold or can_be_estimated(milking.cow, past_samples, past_collections)
+    == (has_distinct_milkings(snapshot_spec.uncollected)
+      and has_distinct_times(snapshot_spec.past_collections)
+      and (every milking in snapshot_spec.uncollected {
+        milking.withhold
+          or can_be_estimated(
+            milking.cow, snapshot_spec.past_samples, snapshot_spec.past_collections,
+          )
       })
       and if next_collection is some(due) {
-        can_be_planned(lately, past_samples, past_collections, now, due, releases)
+        can_be_planned(
+          snapshot_spec.recent, snapshot_spec.past_samples, snapshot_spec.past_collections, now,
+          due, releases,
+        )
       })
 
-  var recent = List<Milking>(), expected = List<Milking>()
+  snapshot =
+    Snapshot(records, Freshness { now, max_age: max_sample_age }, next_collection is not none)
+  var expected = List<Milking>()
   if next_collection is some(due) {
     if not (0s < due - now <= 24h * 7) { fail CollectionOutOfRange { now, next_collection: due } }
-    recent = recent_milkings(records.milkings, now)
-    refuse_repeated_milkings(recent)
-    expected = expected_milkings(recent, now, due, releases)
+    refuse_repeated_milkings(snapshot.recent)
+    expected = expected_milkings(snapshot.recent, now, due, releases)
   }
 
-  samples = records.samples.filter(sample => sample.time <= now)
-  collections = records.collections.filter(collection => collection.time <= now)
-  last_collection = collections.map(collection => collection.time).max()
-  milkings = records.milkings.filter(milking => {
-    milking.time <= now and (last_collection is not some(emptied) or milking.time > emptied)
-  })
+  refuse_repeated_milkings(snapshot.uncollected)
+  refuse_repeated_collections(snapshot.past_collections)
 
-  prove milkings == uncollected
-  refuse_repeated_milkings(milkings)
-  refuse_repeated_collections(collections)
-
-  prove recent == lately
   prove if next_collection is some(due) {
-    can_be_planned(lately, past_samples, past_collections, now, due, releases)
+    can_be_planned(
+      snapshot_spec.recent, snapshot_spec.past_samples, snapshot_spec.past_collections, now, due,
+      releases,
+    )
       == every milking in expected {
-        milking.withhold or can_be_estimated(milking.cow, past_samples, past_collections)
+        milking.withhold
+          or can_be_estimated(
+            milking.cow, snapshot_spec.past_samples, snapshot_spec.past_collections,
+          )
       }
   }
 
-  cows = unmarked_cows(milkings) + unmarked_cows(expected)
-  age_limit = Freshness { now, max_age: max_sample_age }
-  herd = estimate_herd(cows, samples, collections, age_limit)
-  future_records = records.milkings.count(milking => milking.time > now)
-    + (records.samples.size - samples.size)
-    + (records.collections.size - collections.size)
-
-  grading = Grading(terms, collections)
-  warnings =
-    find_warnings(milkings, recent, records.milkings, samples, collections, age_limit, releases)
-  proof doubted_cows_are_named(warnings, recent, releases)
+  cows = unmarked_cows(snapshot.uncollected) + unmarked_cows(expected)
+  herd = estimate_herd(cows, snapshot.past_samples, snapshot.past_collections, snapshot.freshness)
+  warnings = find_warnings(snapshot, releases)
+  proof doubted_cows_are_named(warnings, snapshot.recent, releases)
   prove every milking in expected {
     if not milking.withhold
         and releases.get(milking.cow) is some(release)
         and release >= milking.time {
-      own = milkings_of(milking.cow, recent)
+      own = milkings_of(milking.cow, snapshot.recent)
       own.size > 0 and not ends_marked(own) and every milked in own { milked.time < release }
     }
   }
 
   Forecast {
     now,
-    last_collection,
+    last_collection: latest_time(snapshot.past_collections),
     next_collection,
-    milkings,
     expected,
     herd,
-    grading,
-    future_records,
+    grading: Grading(terms, snapshot.past_collections),
+    future_records: count_future_records(records, now),
     warnings,
+    milkings: snapshot.uncollected,
   }
 }
 
@@ -215,11 +211,6 @@ fn unmarked_cows(milkings: [Milking]) -> List<Cow> {
   }
 
   Set.of(milkings.filter(milking => not milking.withhold).map(milking => milking.cow)).keys()
-}
-
-spec fn is_uncollected(milking: Milking, records: Records, now: Moment) -> Bool {
-  milking.time <= now
-    and every collection in records.collections { not (milking.time <= collection.time <= now) }
 }
 
 spec fn can_be_planned(
@@ -238,35 +229,6 @@ spec fn can_be_planned(
       unmarked_millilitres(own, now, due, releases.get(milking.cow)) == 0
         or can_be_estimated(milking.cow, samples, collections)
     }
-}
-
-fn refuse_repeated_milkings(milkings: [Milking]) {
-  claim succeeds == has_distinct_milkings(milkings)
-
-  var milked = Set<(Cow, Moment)>()
-  for at, milking in milkings {
-    invariant every seen in milked {
-      any earlier in 0..at { (milkings[earlier].cow, milkings[earlier].time) == seen }
-    }
-
-    key = (milking.cow, milking.time)
-    if milked.has(key) { fail Repeated.milking(milking.cow, milking.time) }
-    milked.add(key)
-  }
-}
-
-fn refuse_repeated_collections(collections: [Collection]) {
-  claim succeeds == has_distinct_times(collections)
-
-  var collected = Set<Moment>()
-  for at, collection in collections {
-    invariant every time in collected {
-      any earlier in 0..at { collections[earlier].time == time }
-    }
-
-    if collected.has(collection.time) { fail Repeated.collection(collection.time) }
-    collected.add(collection.time)
-  }
 }
 
 // The milkings that a diversion applies to. In a plan, it's too late for what has been milked.

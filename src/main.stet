@@ -5,11 +5,12 @@ import system
 import time
 import ./diversion { default_max_cows, default_search_steps, suggest }
 import ./expected { Releases, TooMuchMilk }
-import ./forecast { CollectionOutOfRange, Forecast, Records, Repeated, default_max_sample_age }
+import ./forecast { CollectionOutOfRange, Forecast, default_max_sample_age }
 import ./formats
 import ./herd { NoEvidence }
 import ./milk { Cow }
 import ./report
+import ./snapshot { Records, Repeated }
 import ./wording { timestamp }
 
 // Predicts the quality band of the next tank of milk.

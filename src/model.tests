@@ -6,10 +6,11 @@ import ./buyer { Band, Rule, Terms }
 import ./diversion { suggest }
 import ./expected { Releases }
 import ./farms { hour, now, simple_terms }
-import ./forecast { Forecast, Records }
+import ./forecast { Forecast }
 import ./milk { Collection, Cow, Litres, Milking, Sample }
 import ./quality { ByMeasure, Hundredths, Measure, Readings }
 import ./report { describe_outcome }
+import ./snapshot { Records }
 import ./warnings { Warning }
 
 // These are in the report's order. Shorter names come first, so it isn't that of a dictionary.

@@ -5,6 +5,7 @@ import ./expected { Releases, basis_of, ends_marked, has_stopped, is_guessed, mi
 import ./herd { Freshness }
 import ./milk { Collection, Cow, Milking, Sample, cow_order, has_distinct_milkings }
 import ./quality { Measure }
+import ./snapshot { Snapshot }
 import ./wording { litres, timestamp }
 
 pub type Warning =
@@ -51,31 +52,20 @@ const longest_gap_in_treatment = 48h
 // If no cow has been milked for longer than this, the records are probably behind.
 const longest_pause_in_milking = 12h
 
-// `uncollected` is those of `milkings` that came after the last collection, up to the forecast.
-// `recent` is those that a plan's expected milk goes by, and is empty without a plan.
-pub fn find_warnings(
-  uncollected: [Milking],
-  recent: [Milking],
-  milkings: [Milking],
-  past_samples: [Sample],
-  past_collections: [Collection],
-  freshness: Freshness,
-  releases: Releases,
-) -> List<Warning> {
-  proved require has_distinct_milkings(uncollected), has_distinct_milkings(recent)
+pub fn find_warnings(snapshot: Snapshot, releases: Releases) -> List<Warning> {
+  proved require has_distinct_milkings(snapshot.uncollected), has_distinct_milkings(snapshot.recent)
   claim are_in_order(result)
   claim every warning: Warning {
-    result.has(warning) == is_called_for(
-      warning, uncollected, recent, milkings, past_samples, past_collections, freshness, releases,
-    )
+    result.has(warning) == is_called_for(warning, snapshot, releases)
   }
 
-  behind = old_milkings(milkings, freshness.now)
-  released = doubtful_releases(recent, releases)
-  missed = missed_marks(uncollected, milkings, freshness.now)
-  late = late_results(past_collections)
-  unknown = unknown_cows(milkings, past_samples, freshness)
-  rates = doubtful_rates(recent, freshness.now)
+  now = snapshot.freshness.now
+  behind = old_milkings(snapshot.all_milkings, now)
+  released = doubtful_releases(snapshot.recent, releases)
+  missed = missed_marks(snapshot.uncollected, snapshot.all_milkings, now)
+  late = late_results(snapshot.past_collections)
+  unknown = unknown_cows(snapshot.all_milkings, snapshot.past_samples, snapshot.freshness)
+  rates = doubtful_rates(snapshot.recent, now)
 
   // Without this step, the prover gets lost among so many lists.
   spec all = behind + released + missed + late + unknown + rates
@@ -351,27 +341,20 @@ fn doubtful_rates(recent: [Milking], now: Moment) -> List<Warning> {
 }
 
 // Whether the records call for this warning.
-pub spec fn is_called_for(
-  warning: Warning,
-  uncollected: [Milking],
-  recent: [Milking],
-  milkings: [Milking],
-  past_samples: [Sample],
-  past_collections: [Collection],
-  freshness: Freshness,
-  releases: Releases,
-) -> Bool {
+pub spec fn is_called_for(warning: Warning, snapshot: Snapshot, releases: Releases) -> Bool {
+  now = snapshot.freshness.now
   match warning {
-    :old_milkings(latest) => is_out_of_date(latest, milkings, freshness.now)
+    :old_milkings(latest) => is_out_of_date(latest, snapshot.all_milkings, now)
     :unmarked_before_release(_) | :marked_after_release(_) =>
-      doubts_a_release(warning, recent, releases)
+      doubts_a_release(warning, snapshot.recent, releases)
     :missed_mark(milking) =>
-      uncollected.has(milking) and is_missed_mark(milking, milkings, freshness.now)
+      snapshot.uncollected.has(milking) and is_missed_mark(milking, snapshot.all_milkings, now)
     :late_result(measure, count) =>
-      count > 0 and count == trailing_blanks(measure, past_collections)
-    :unknown_cow(cow) => is_unknown(cow, milkings, past_samples, freshness)
-    :stopped_milking(cow) => has_stopped(milkings_of(cow, recent), freshness.now)
-    :guessed_milk(cow) => is_guessed(milkings_of(cow, recent), freshness.now)
+      count > 0 and count == trailing_blanks(measure, snapshot.past_collections)
+    :unknown_cow(cow) =>
+      is_unknown(cow, snapshot.all_milkings, snapshot.past_samples, snapshot.freshness)
+    :stopped_milking(cow) => has_stopped(milkings_of(cow, snapshot.recent), now)
+    :guessed_milk(cow) => is_guessed(milkings_of(cow, snapshot.recent), now)
   }
 }
 
