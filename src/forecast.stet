@@ -1,13 +1,15 @@
 // The library's way in: turns a farm's records into a forecast for its next tank.
+part proofs/forecast
+
 import ./average { Average, Portion, is_rounded }
 import ./buyer { Terms }
 import ./expected {
   Releases, TooMuchMilk, are_within_limit, ends_marked, expected_milkings, has_each_total,
-  unmarked_millilitres, is_expected_from, is_recent, milkings_of, recent_milkings,
+  is_expected_from, milkings_of, unmarked_millilitres,
 }
 import ./grading { Grade, Grading, follows_terms, has_distinct_times, has_latest_results, is_grade }
-import ./herd { Freshness, Herd, NoEvidence, can_be_estimated, estimate_herd, is_estimated_from }
-import ./milk { Collection, Cow, Milking, Sample, has_distinct_milkings }
+import ./herd { Herd, NoEvidence, can_be_estimated, estimate_herd, is_estimated_from }
+import ./milk { Cow, Milking, has_distinct_milkings }
 import ./quality { Level, Measure, Quality }
 import ./snapshot {
   Records, Repeated, Snapshot, count_future_records, latest_time, refuse_repeated_collections,
@@ -20,6 +22,7 @@ import ./warnings { Warning, are_in_order, doubted_cows_are_named, find_warnings
 pub data CollectionOutOfRange { now: Moment, next_collection: Moment }
 
 pub const default_max_sample_age = 24h * 42
+const longest_plan = 24h * 7
 
 pub type Forecast {
   pub readonly now: Moment,
@@ -60,136 +63,41 @@ pub fn Forecast.new(
   next_collection: Moment? = none,
   releases: Releases = Releases(),
 ) -> Forecast fails Repeated | NoEvidence | CollectionOutOfRange | TooMuchMilk {
-  spec is_plan = next_collection is not none
-  spec snapshot_spec =
-    spec_of_snapshot(records, Freshness { now, max_age: max_sample_age }, is_plan)
+  spec snapshot_spec = spec_of_snapshot(records, now, max_sample_age, next_collection)
 
+  claim succeeds == is_usable(snapshot_spec, next_collection, releases)
   claim if succeeds {
-    result.now == now and result.milkings == snapshot_spec.uncollected
+    result.now == now and result.next_collection == next_collection
   }
 
-  claim if succeeds { result.next_collection == next_collection }
+  claim if succeeds { has_right_milk(result, snapshot_spec, releases) }
+  claim if succeeds { has_right_quality(result, snapshot_spec, terms) }
+  claim if succeeds { has_right_warnings(result, snapshot_spec, releases) }
 
-  // A plan expects of each cow what her own recent milkings and her release call for.
-  claim if succeeds and next_collection is some(due) {
-    is_expected_from(result.expected, snapshot_spec.recent, now, due, releases)
-  }
-
-  // No release adds milk or loses any.
-  claim if succeeds and next_collection is some(due) {
-    has_each_total(result.expected, snapshot_spec.recent, now, due)
-  }
-
-  // None of a treated cow's expected milk is let into the tank, unless she herself is released in
-  // time for the collection.
-  claim if succeeds and next_collection is some(due) {
-    every milking in result.expected {
-      if ends_marked(milkings_of(milking.cow, snapshot_spec.recent)) and not milking.withhold {
-        releases.get(milking.cow) is some(release) and release < due
-      }
-    }
-  }
-
-  // Each measure is averaged by the buyer's rule for it, over its own latest results up to `now`.
-  claim if succeeds { follows_terms(result.grading, terms) }
+  // These are about the harm that treated milk could do, whatever the rules above say.
   claim if succeeds {
-    has_latest_results(result.grading, snapshot_spec.past_collections)
+    keeps_treated_milk_out(result, snapshot_spec.recent, releases)
   }
 
-  // A cow's estimates come from her own samples up to `now`, and are marked by the caller's limit.
+  claim if succeeds { warns_of_withheld_cows(result, releases) }
   claim if succeeds {
-    is_estimated_from(
-      result.herd, snapshot_spec.past_samples, snapshot_spec.past_collections,
-      snapshot_spec.freshness,
-    )
+    warns_of_old_releases(result, snapshot_spec.recent, releases)
   }
 
-  // There's every warning that the records call for, once and in order, and no other.
-  claim if succeeds {
-    are_in_order(result.warnings) and every warning: Warning {
-      result.warnings.has(warning) == is_called_for(warning, snapshot_spec, releases)
-    }
+  if next_collection is some(due) and not (0s < due - now <= longest_plan) {
+    fail CollectionOutOfRange { now, next_collection: due }
   }
 
-  // If a cow is to be withheld until the collection, a plan never counts on her milk in silence.
-  claim if succeeds and next_collection is some(due) {
-    every milking in result.expected {
-      if not milking.withhold and releases.get(milking.cow) is some(release) and release >= due {
-        any warning in result.warnings {
-          warning is :unmarked_before_release(named) and named.cow == milking.cow
-        }
-      }
-    }
-  }
-
-  // Nor does it count in silence on the milk of a marked cow that's been milked since her release.
-  claim if succeeds {
-    every milking in snapshot_spec.recent {
-      if ends_marked(milkings_of(milking.cow, snapshot_spec.recent))
-          and releases.get(milking.cow) is some(release)
-          and release < milking.time {
-        any warning in result.warnings {
-          warning is :marked_after_release(named) and named.cow == milking.cow
-        }
-      }
-    }
-  }
-
-  // Records are refused for a repeat, for unmarked milk that nothing is known of, or for a plan
-  // that can't be made, and only then.
-  claim succeeds
-    == (has_distinct_milkings(snapshot_spec.uncollected)
-      and has_distinct_times(snapshot_spec.past_collections)
-      and (every milking in snapshot_spec.uncollected {
-        milking.withhold
-          or can_be_estimated(
-            milking.cow, snapshot_spec.past_samples, snapshot_spec.past_collections,
-          )
-      })
-      and if next_collection is some(due) {
-        can_be_planned(
-          snapshot_spec.recent, snapshot_spec.past_samples, snapshot_spec.past_collections, now,
-          due, releases,
-        )
-      })
-
-  snapshot =
-    Snapshot(records, Freshness { now, max_age: max_sample_age }, next_collection is not none)
-  var expected = List<Milking>()
-  if next_collection is some(due) {
-    if not (0s < due - now <= 24h * 7) { fail CollectionOutOfRange { now, next_collection: due } }
-    refuse_repeated_milkings(snapshot.recent)
-    expected = expected_milkings(snapshot.recent, now, due, releases)
-  }
-
+  snapshot = Snapshot(records, now, max_sample_age, next_collection)
+  expected = plan_milk(snapshot, next_collection, releases)
+  proof trace_unmarked_milk(expected, snapshot, next_collection, releases)
   refuse_repeated_milkings(snapshot.uncollected)
   refuse_repeated_collections(snapshot.past_collections)
-
-  prove if next_collection is some(due) {
-    can_be_planned(
-      snapshot_spec.recent, snapshot_spec.past_samples, snapshot_spec.past_collections, now, due,
-      releases,
-    )
-      == every milking in expected {
-        milking.withhold
-          or can_be_estimated(
-            milking.cow, snapshot_spec.past_samples, snapshot_spec.past_collections,
-          )
-      }
-  }
 
   cows = unmarked_cows(snapshot.uncollected) + unmarked_cows(expected)
   herd = estimate_herd(cows, snapshot.past_samples, snapshot.past_collections, snapshot.freshness)
   warnings = find_warnings(snapshot, releases)
   proof doubted_cows_are_named(warnings, snapshot.recent, releases)
-  prove every milking in expected {
-    if not milking.withhold
-        and releases.get(milking.cow) is some(release)
-        and release >= milking.time {
-      own = milkings_of(milking.cow, snapshot.recent)
-      own.size > 0 and not ends_marked(own) and every milked in own { milked.time < release }
-    }
-  }
 
   Forecast {
     now,
@@ -204,6 +112,13 @@ pub fn Forecast.new(
   }
 }
 
+// Returns the milk that's expected by the next collection, or nothing if there's no plan.
+fn plan_milk(snapshot: Snapshot, next_collection: Moment?, releases: Releases) -> List<Milking> {
+  due = next_collection else return []
+  refuse_repeated_milkings(snapshot.recent)
+  expected_milkings(snapshot.recent, snapshot.freshness.now, due, releases)
+}
+
 fn unmarked_cows(milkings: [Milking]) -> List<Cow> {
   claim every milking in milkings { milking.withhold or result.has(milking.cow) }
   claim every cow in result {
@@ -213,22 +128,98 @@ fn unmarked_cows(milkings: [Milking]) -> List<Cow> {
   Set.of(milkings.filter(milking => not milking.withhold).map(milking => milking.cow)).keys()
 }
 
-spec fn can_be_planned(
-  recent: [Milking],
-  samples: [Sample],
-  collections: [Collection],
-  now: Moment,
-  due: Moment,
-  releases: Releases,
-) -> Bool {
-  0s < due - now <= 168h
-    and has_distinct_milkings(recent)
-    and are_within_limit(recent, now, due)
-    and every milking in recent {
-      own = milkings_of(milking.cow, recent)
-      unmarked_millilitres(own, now, due, releases.get(milking.cow)) == 0
-        or can_be_estimated(milking.cow, samples, collections)
+// Records are refused for a repeat, for unmarked milk that nothing is known of, or for a plan that
+// can't be made, and only then.
+spec fn is_usable(snapshot: Snapshot, next_collection: Moment?, releases: Releases) -> Bool {
+  has_distinct_milkings(snapshot.uncollected)
+    and has_distinct_times(snapshot.past_collections)
+    and has_evidence(snapshot.uncollected, snapshot)
+    and if next_collection is some(due) {
+      0s < due - snapshot.freshness.now <= 168h
+        and has_distinct_milkings(snapshot.recent)
+        and are_within_limit(snapshot.recent, snapshot.freshness.now, due)
+        and has_evidence_for_plan(snapshot, due, releases)
     }
+}
+
+spec fn has_evidence(milkings: [Milking], snapshot: Snapshot) -> Bool {
+  every milking in milkings {
+    milking.withhold
+      or can_be_estimated(milking.cow, snapshot.past_samples, snapshot.past_collections)
+  }
+}
+
+spec fn has_evidence_for_plan(snapshot: Snapshot, due: Moment, releases: Releases) -> Bool {
+  every milking in snapshot.recent {
+    own = milkings_of(milking.cow, snapshot.recent)
+    unmarked_millilitres(own, snapshot.freshness.now, due, releases.get(milking.cow)) == 0
+      or can_be_estimated(milking.cow, snapshot.past_samples, snapshot.past_collections)
+  }
+}
+
+// A plan expects of each cow what her own recent milkings and her release call for, and no release
+// adds milk or loses any.
+spec fn has_right_milk(forecast: Forecast, snapshot: Snapshot, releases: Releases) -> Bool {
+  forecast.milkings == snapshot.uncollected
+    and if forecast.next_collection is some(due) {
+      is_expected_from(forecast.expected, snapshot.recent, forecast.now, due, releases)
+        and has_each_total(forecast.expected, snapshot.recent, forecast.now, due)
+    }
+}
+
+// Each measure is averaged by the buyer's rule for it, over its own latest results. A cow's
+// estimates come from her own samples, and are marked as stale by the caller's limit.
+spec fn has_right_quality(forecast: Forecast, snapshot: Snapshot, terms: Terms) -> Bool {
+  follows_terms(forecast.grading, terms)
+    and has_latest_results(forecast.grading, snapshot.past_collections)
+    and is_estimated_from(
+      forecast.herd, snapshot.past_samples, snapshot.past_collections, snapshot.freshness,
+    )
+}
+
+// There's every warning that the records call for, once and in order, and no other.
+spec fn has_right_warnings(forecast: Forecast, snapshot: Snapshot, releases: Releases) -> Bool {
+  are_in_order(forecast.warnings) and every warning: Warning {
+    forecast.warnings.has(warning) == is_called_for(warning, snapshot, releases)
+  }
+}
+
+// None of a treated cow's expected milk is let into the tank, unless she herself is released in
+// time for the collection.
+spec fn keeps_treated_milk_out(forecast: Forecast, recent: [Milking], releases: Releases) -> Bool {
+  if forecast.next_collection is some(due) {
+    every milking in forecast.expected {
+      if ends_marked(milkings_of(milking.cow, recent)) and not milking.withhold {
+        releases.get(milking.cow) is some(release) and release < due
+      }
+    }
+  }
+}
+
+// If a cow is to be withheld until the collection, a plan never counts on her milk in silence.
+spec fn warns_of_withheld_cows(forecast: Forecast, releases: Releases) -> Bool {
+  if forecast.next_collection is some(due) {
+    every milking in forecast.expected {
+      if not milking.withhold and releases.get(milking.cow) is some(release) and release >= due {
+        any warning in forecast.warnings {
+          warning is :unmarked_before_release(named) and named.cow == milking.cow
+        }
+      }
+    }
+  }
+}
+
+// A plan never counts in silence on the milk of a marked cow that's been milked since her release.
+spec fn warns_of_old_releases(forecast: Forecast, recent: [Milking], releases: Releases) -> Bool {
+  every milking in recent {
+    if ends_marked(milkings_of(milking.cow, recent))
+        and releases.get(milking.cow) is some(release)
+        and release < milking.time {
+      any warning in forecast.warnings {
+        warning is :marked_after_release(named) and named.cow == milking.cow
+      }
+    }
+  }
 }
 
 // The milkings that a diversion applies to. In a plan, it's too late for what has been milked.

@@ -1,6 +1,6 @@
 import ./farms { TestCow, farm, hour, now, simple_terms }
 import ./herd { Estimate, NoEvidence }
-import ./milk { Litres }
+import ./milk { Collection, Litres, Sample }
 import ./quality { Readings }
 
 const two_cows = farm([

@@ -21,10 +21,14 @@ pub data Snapshot {
   past_collections: List<Collection>,
 }
 
-pub fn Snapshot.new(records: Records, freshness: Freshness, is_plan: Bool) -> Snapshot {
-  claim result == spec_of_snapshot(records, freshness, is_plan)
+pub fn Snapshot.new(
+  records: Records,
+  now: Moment,
+  max_sample_age: Duration,
+  next_collection: Moment?,
+) -> Snapshot {
+  claim result == spec_of_snapshot(records, now, max_sample_age, next_collection)
 
-  now = freshness.now
   past_collections = records.collections.filter(collection => collection.time <= now)
   last_collection = latest_time(past_collections)
   uncollected = records.milkings.filter(milking => {
@@ -33,22 +37,28 @@ pub fn Snapshot.new(records: Records, freshness: Freshness, is_plan: Bool) -> Sn
 
   prove uncollected == records.milkings.filter(milking => is_uncollected(milking, records, now))
   Snapshot {
-    freshness,
+    freshness: Freshness { now, max_age: max_sample_age },
     all_milkings: records.milkings,
     uncollected,
-    recent: if is_plan { recent_milkings(records.milkings, now) } else { [] },
+    recent: if next_collection is none { [] } else { recent_milkings(records.milkings, now) },
     past_samples: records.samples.filter(sample => sample.time <= now),
     past_collections,
   }
 }
 
-pub spec fn spec_of_snapshot(records: Records, freshness: Freshness, is_plan: Bool) -> Snapshot {
-  now = freshness.now
+pub spec fn spec_of_snapshot(
+  records: Records,
+  now: Moment,
+  max_sample_age: Duration,
+  next_collection: Moment?,
+) -> Snapshot {
   Snapshot {
-    freshness,
+    freshness: Freshness { now, max_age: max_sample_age },
     all_milkings: records.milkings,
     uncollected: records.milkings.filter(milking => is_uncollected(milking, records, now)),
-    recent: records.milkings.filter(milking => is_plan and is_recent(milking, now)),
+    recent: records.milkings.filter(
+      milking => next_collection is not none and is_recent(milking, now)
+    ),
     past_samples: records.samples.filter(sample => sample.time <= now),
     past_collections: records.collections.filter(collection => collection.time <= now),
   }
