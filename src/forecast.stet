@@ -222,14 +222,17 @@ spec fn warns_of_old_releases(forecast: Forecast, recent: [Milking], releases: R
   }
 }
 
-// The milkings that a diversion applies to. In a plan, it's too late for what has been milked.
+// A diversion always takes a cow's expected milk. In a plan, it's too late for what's been milked.
+fn Forecast.can_divert_milked(self) -> Bool { @next_collection is none }
+
+// The milkings that a diversion applies to.
 pub fn Forecast.divertable(self) -> [Milking] {
-  if @next_collection is none { @milkings } else { @expected }
+  if @can_divert_milked() { @milkings } else { @expected }
 }
 
 // The rest of the milkings, which no diversion changes.
 pub fn Forecast.settled(self) -> [Milking] {
-  if @next_collection is none { [] } else { @milkings }
+  if @can_divert_milked() { [] } else { @milkings }
 }
 
 // The marked expected milk, which a plan counts on staying out of the tank. It's in order of cow.
@@ -255,7 +258,7 @@ pub fn Forecast.outcome(self, diverted_cows: [Cow] = []) -> Outcome {
   // The cows that stay out account for all the marked expected milk, whoever is diverted.
   claim result.expected.withheld == @staying_out().sum(milking => milking.litres)
 
-  so_far = Tank.fill(@milkings, if @next_collection is none { diverted_cows } else { [] })
+  so_far = Tank.fill(@milkings, if @can_divert_milked() { diverted_cows } else { [] })
   to_come = Tank.fill(@expected, diverted_cows)
   (milked, expected) = (so_far.volumes(), to_come.volumes())
   tank = so_far.join(to_come)
