@@ -1,21 +1,12 @@
 // Works out the milk that each cow will give before the next collection, from her recent milkings.
-import ./milk { Cow, Litres, Milking, Volume, cow_order, has_distinct_milkings }
+import ./history { ByCow, earliest, ends_marked, latest, milkings_of }
+import ./milk { Cow, Litres, Milking, Volume, has_distinct_milkings }
 
 // The cow would be expected to give over a million litres.
 pub data TooMuchMilk { cow: Cow }
 
 // The time at which each cow's withholding ends, where the farmer knows it.
 pub type Releases = Map<Cow, Moment>
-
-// The milkings that expected milk goes by. An unmarked one of 0 litres is a failed visit, which
-// says nothing of her rate, or of whether she's still being treated.
-pub fn recent_milkings(milkings: [Milking], now: Moment) -> List<Milking> {
-  claim result == milkings.filter(milking => is_recent(milking, now))
-
-  milkings.filter(milking => {
-    0s <= now - milking.time <= 72h and (milking.withhold or milking.litres > 0)
-  })
-}
 
 // Returns all the milk that each cow will give, in order of cow. Her marked milk and then her
 // unmarked milk are each one milking at the time of the collection, unless they come to 0 litres.
@@ -31,13 +22,11 @@ pub fn expected_milkings(
   claim if succeeds { is_expected_from(result, recent, now, collection, releases) }
   claim if succeeds { has_each_total(result, recent, now, collection) }
 
-  by_cow = recent.group_by(milking => milking.cow)
-  cows = by_cow.keys().sorted_by(cow => cow_order(cow))
-  prove cows.all_distinct(cow => cow)
-  prove every milking in recent { cows.has(milking.cow) }
+  histories = ByCow(recent).histories
+  spec cows = histories.map(history => history.cow)
 
   var expected = List<Milking>()
-  for at, cow in cows {
+  for at, history in histories {
     invariant expected.all_distinct(milking => (milking.cow, milking.withhold))
     invariant every milking in expected { cows[..at].has(milking.cow) }
     invariant every milking in expected { is_her_milk(milking, recent, now, collection, releases) }
@@ -55,8 +44,8 @@ pub fn expected_milkings(
         and expected_millilitres(milkings_of(done, recent), now, collection) <= 1_000_000_000
     }
 
-    own = by_cow.get(cow) else panic("she's one of the keys")
-    prove own == milkings_of(cow, recent)
+    cow = history.cow
+    own = history.milkings
     total = expected_volume(own, now, collection - now) else fail TooMuchMilk { cow }
     unmarked = if latest(own).withhold {
       released_volume(own, now, collection, releases.get(cow))
@@ -138,14 +127,6 @@ fn scale(millilitres: i128, span: Duration, ahead: Duration) -> Volume? {
   divisor = 100 * i128(span.micros())
   tenths = (2 * millilitres * ahead.micros() + divisor) / (2 * divisor)
   Volume.of(Litres.units(try Int.of(100 * tenths)))
-}
-
-fn earliest(own: [Milking]) -> read Milking {
-  own.min_by(milking => milking.time) else panic("she has a recent milking")
-}
-
-fn latest(own: [Milking]) -> read Milking {
-  own.max_by(milking => milking.time) else panic("she has a recent milking")
 }
 
 // Whether `expected` has one milking for each cow's marked milk and one for her unmarked milk,
@@ -270,18 +251,6 @@ spec fn to_tenth_of_litre(total: Int, weight: Int) -> Int {
   if weight > 0 { (total + 50 * weight) / (100 * weight) * 100 } else { 0 }
 }
 
-// Whether her latest milking is marked.
-pub spec fn ends_marked(own: [Milking]) -> Bool {
-  any last in own {
-    last.withhold and every other in own { other.time <= last.time }
-  }
-}
-
-pub spec fn is_recent(milking: Milking, now: Moment) -> Bool {
-  is_failed_visit = milking.litres == 0 and not milking.withhold
-  milking.time <= now and now - milking.time <= 72h and not is_failed_visit
-}
-
 // Whether she has recent milkings, but none in the last 24 hours.
 pub spec fn has_stopped(own: [Milking], now: Moment) -> Bool {
   own.size > 0 and every milking in own { now - milking.time > 24h }
@@ -292,8 +261,4 @@ pub spec fn is_guessed(own: [Milking], now: Moment) -> Bool {
   (any milking in own { now - milking.time <= 24h }) and every one in own {
     every other in own { one.time - other.time < 6h }
   }
-}
-
-pub spec fn milkings_of(cow: Cow, milkings: [Milking]) -> [Milking] {
-  milkings.filter(milking => milking.cow == cow)
 }

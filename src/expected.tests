@@ -1,4 +1,5 @@
 import ./farms { now }
+import ./history { recent_milkings }
 
 fn milked(ago: Duration, litres: Volume, withhold: Bool = false, cow: Cow = "Anna") -> Milking {
   Milking { cow, time: now - ago, litres, withhold }

@@ -4,11 +4,12 @@ part proofs/forecast
 import ./average { Average, Portion, is_rounded }
 import ./buyer { Terms }
 import ./expected {
-  Releases, TooMuchMilk, are_within_limit, ends_marked, expected_milkings, has_each_total,
-  is_expected_from, milkings_of, unmarked_millilitres,
+  Releases, TooMuchMilk, are_within_limit, expected_milkings, has_each_total, is_expected_from,
+  unmarked_millilitres,
 }
 import ./grading { Grade, Grading, follows_terms, has_distinct_times, has_latest_results, is_grade }
 import ./herd { Herd, NoEvidence, can_be_estimated, estimate_herd, is_estimated_from }
+import ./history { ends_marked, milkings_of }
 import ./milk { Cow, Milking, has_distinct_milkings }
 import ./quality { Level, Measure, Quality }
 import ./snapshot {

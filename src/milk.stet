@@ -7,6 +7,10 @@ pub type Cow = Text where not it.is_empty(), "can't be blank"
 // The key that cows are listed by. Shorter first puts cow 9 before cow 10.
 pub fn cow_order(cow: Str) -> (Int, Str) { (cow.size, cow) }
 
+pub spec fn is_listed_before(a: Cow, b: Cow) -> Bool {
+  a.size < b.size or (a.size == b.size and a < b)
+}
+
 // A volume, exact to the millilitre.
 pub type Litres = Decimal(3)
 

@@ -1,7 +1,7 @@
 // Picks out the records that a forecast goes by, and refuses any that would count twice.
-import ./expected { is_recent, recent_milkings }
 import ./grading { has_distinct_times }
 import ./herd { Freshness }
+import ./history { is_recent, recent_milkings }
 import ./milk { Collection, Cow, Milking, Sample, has_distinct_milkings }
 
 // The lists may be in any order, and may go back as far as you like.

@@ -1,9 +1,12 @@
 // Finds signs that the records may be misleading the forecast. The records can't say what really
 // happened, so nothing here corrects them or refuses them.
 import printf { replace_control_chars }
-import ./expected { Releases, basis_of, ends_marked, has_stopped, is_guessed, milkings_of }
+import ./expected { Releases, basis_of, has_stopped, is_guessed }
 import ./herd { Freshness }
-import ./milk { Collection, Cow, Milking, Sample, cow_order, has_distinct_milkings }
+import ./history { ByCow, ends_marked, latest, milkings_of }
+import ./milk {
+  Collection, Cow, Milking, Sample, cow_order, has_distinct_milkings, is_listed_before,
+}
 import ./quality { Measure }
 import ./snapshot { Snapshot }
 import ./wording { litres, timestamp }
@@ -26,7 +29,7 @@ pub Warning is Shown {
 
 fn describe_warning(warning: Warning) -> Text {
   match warning {
-    :old_milkings(latest) => "The latest milking was at {timestamp(latest)}, over 12 hours ago. "
+    :old_milkings(time) => "The latest milking was at {timestamp(time)}, over 12 hours ago. "
       + "Any milk since then is left out."
     :unmarked_before_release(milking) => "{describe_unmarked(milking)}, before her release."
     :marked_after_release(milking) =>
@@ -60,12 +63,13 @@ pub fn find_warnings(snapshot: Snapshot, releases: Releases) -> List<Warning> {
   }
 
   now = snapshot.freshness.now
+  recent = ByCow(snapshot.recent)
   behind = old_milkings(snapshot.all_milkings, now)
-  released = doubtful_releases(snapshot.recent, releases)
+  released = doubtful_releases(recent, releases)
   missed = missed_marks(snapshot.uncollected, snapshot.all_milkings, now)
   late = late_results(snapshot.past_collections)
   unknown = unknown_cows(snapshot.all_milkings, snapshot.past_samples, snapshot.freshness)
-  rates = doubtful_rates(snapshot.recent, now)
+  rates = doubtful_rates(recent, now)
 
   // Without this step, the prover gets lost among so many lists.
   spec all = behind + released + missed + late + unknown + rates
@@ -93,46 +97,38 @@ fn old_milkings(milkings: [Milking], now: Moment) -> List<Warning> {
   if now - latest > longest_pause_in_milking { [:old_milkings(latest)] } else { [] }
 }
 
-fn doubtful_releases(recent: [Milking], releases: Releases) -> List<Warning> {
-  proved require has_distinct_milkings(recent)
+fn doubtful_releases(recent: ByCow, releases: Releases) -> List<Warning> {
+  proved require has_distinct_milkings(recent.milkings)
   claim are_in_order(result)
   claim every warning: Warning {
-    result.has(warning) == doubts_a_release(warning, recent, releases)
+    result.has(warning) == doubts_a_release(warning, recent.milkings, releases)
   }
 
-  by_cow = recent.filter(milking => releases.has(milking.cow)).group_by(milking => milking.cow)
-  cows = by_cow.keys().sorted_by(cow => cow_order(cow))
-  prove cows.all_distinct(cow => cow)
-  prove every milking in recent {
-    if releases.has(milking.cow) { cows.has(milking.cow) }
-  }
-
+  spec cows = recent.histories.map(history => history.cow)
   var warnings = List<Warning>()
-  for at, cow in cows {
+  for at, history in recent.histories {
     invariant are_in_order(warnings)
     invariant every warning: Warning {
       warnings.has(warning)
-        == (doubts_a_release(warning, recent, releases)
+        == (doubts_a_release(warning, recent.milkings, releases)
           and released_cow(warning) is some(named)
           and cows[..at].has(named))
     }
 
-    own = by_cow.get(cow) else panic("she's one of the keys")
-    release = releases.get(cow) else panic("only released cows were grouped")
-    prove own == milkings_of(cow, recent) by { keeps_her_milkings(cow, recent, releases) }
-
-    hers = check_release(own, release)
+    release = releases.get(history.cow) else continue
+    hers = check_release(history.milkings, release)
     prove every warning: Warning {
       hers.has(warning)
-        == (doubts_a_release(warning, recent, releases) and released_cow(warning) == cow)
+        == (doubts_a_release(warning, recent.milkings, releases)
+          and released_cow(warning) == history.cow)
     }
 
     // Hers come after those of the cows before her.
     prove every earlier in warnings {
-      released_cow(earlier) is some(named) and is_listed_before(named, cow)
+      released_cow(earlier) is some(named) and is_listed_before(named, history.cow)
     }
 
-    prove every later in hers { released_cow(later) == cow }
+    prove every later in hers { released_cow(later) == history.cow }
     prove every earlier in warnings {
       every later in hers { comes_before(earlier, later) }
     }
@@ -143,18 +139,9 @@ fn doubtful_releases(recent: [Milking], releases: Releases) -> List<Warning> {
   warnings
 }
 
-// Leaving out the cows that aren't released loses none of a released cow's milkings.
-proof fn keeps_her_milkings(cow: Cow, recent: [Milking], releases: Releases) {
-  require releases.has(cow)
-  claim milkings_of(cow, recent.filter(milking => releases.has(milking.cow)))
-    == milkings_of(cow, recent)
-
-  if recent.size > 0 { keeps_her_milkings(cow, recent[..recent.size - 1], releases) }
-}
-
 // `own` is one cow's recent milkings.
 fn check_release(own: [Milking], release: Moment) -> List<Warning> {
-  proved require own.all_distinct(milking => milking.time)
+  proved require own.size > 0, own.all_distinct(milking => milking.time)
   proved require every milking in own { milking.cow == own[0].cow }
   claim are_in_order(result)
   claim every warning: Warning {
@@ -167,9 +154,8 @@ fn check_release(own: [Milking], release: Moment) -> List<Warning> {
     warnings.push(:unmarked_before_release(last))
   }
 
-  if own.max_by(milking => milking.time) is some(last) and last.withhold and last.time > release {
-    warnings.push(:marked_after_release(last))
-  }
+  last = latest(own)
+  if last.withhold and last.time > release { warnings.push(:marked_after_release(last)) }
 
   warnings
 }
@@ -308,35 +294,20 @@ fn unknown_cows(milkings: [Milking], samples: [Sample], freshness: Freshness) ->
   cows.map(cow => Warning.unknown_cow(cow))
 }
 
-fn doubtful_rates(recent: [Milking], now: Moment) -> List<Warning> {
+fn doubtful_rates(recent: ByCow, now: Moment) -> List<Warning> {
   claim are_in_order(result)
   claim every warning: Warning {
     result.has(warning) == match warning {
-      :stopped_milking(cow) => has_stopped(milkings_of(cow, recent), now)
-      :guessed_milk(cow) => is_guessed(milkings_of(cow, recent), now)
+      :stopped_milking(cow) => has_stopped(milkings_of(cow, recent.milkings), now)
+      :guessed_milk(cow) => is_guessed(milkings_of(cow, recent.milkings), now)
       else => false
     }
   }
 
-  by_cow = recent.group_by(milking => milking.cow)
-  cows = by_cow.keys().sorted_by(cow => cow_order(cow))
-  prove cows.all_distinct(cow => cow)
-  prove every later in 0..cows.size {
-    every earlier in 0..later { is_listed_before(cows[earlier], cows[later]) }
-  }
-
-  prove every cow: Cow { cows.has(cow) == (milkings_of(cow, recent).size > 0) }
-  prove every cow in cows {
-    by_cow.get(cow) is some(own) and own == milkings_of(cow, recent)
-  }
-
-  cows.filter_map(cow => {
-    own = by_cow.get(cow) else panic("she's one of the keys")
-    match basis_of(own, now) {
-      :stopped => Warning.stopped_milking(cow)
-      :guessed => Warning.guessed_milk(cow)
-      :measured => none
-    }
+  recent.histories.filter_map(history => match basis_of(history.milkings, now) {
+    :stopped => Warning.stopped_milking(history.cow)
+    :guessed => Warning.guessed_milk(history.cow)
+    :measured => none
   })
 }
 
@@ -438,8 +409,6 @@ spec fn place_of(warning: Warning) -> Int {
     :stopped_milking(_) | :guessed_milk(_) => 6
   }
 }
-
-spec fn is_listed_before(a: Cow, b: Cow) -> Bool { a.size < b.size or (a.size == b.size and a < b) }
 
 // Whether there's a milking at `latest`, over 12 hours ago, and none from then up to now.
 spec fn is_out_of_date(latest: Moment, milkings: [Milking], now: Moment) -> Bool {
