@@ -5,6 +5,10 @@ import ./milk { Cow, Litres, Milking, Volume, has_distinct_milkings }
 // The cow would be expected to give over a million litres.
 pub data TooMuchMilk { cow: Cow }
 
+// The most that a cow may be expected to give. The code goes by the range of a Volume, and only the
+// claims use this, so that one slip can't change both.
+const max_expected_millilitres = 1_000_000_000
+
 // The time at which each cow's withholding ends, where the farmer knows it.
 pub type Releases = Map<Cow, Moment>
 
@@ -41,7 +45,8 @@ pub fn expected_milkings(
 
     invariant every done in cows[..at] {
       is_covered(done, expected, recent, now, collection, releases)
-        and expected_millilitres(milkings_of(done, recent), now, collection) <= 1_000_000_000
+        and expected_millilitres(milkings_of(done, recent), now, collection)
+          <= max_expected_millilitres
     }
 
     cow = history.cow
@@ -99,7 +104,7 @@ fn expected_volume(own: [Milking], now: Moment, ahead: Duration) -> Volume? {
   spec exact = millilitres_in(ahead, own, now)
   claim match result {
     some(litres) => litres.units == exact
-    none => exact > 1_000_000_000
+    none => exact > max_expected_millilitres
   }
 
   total = own.sum(milking => i128(milking.litres.units))
@@ -121,7 +126,7 @@ fn scale(millilitres: i128, span: Duration, ahead: Duration) -> Volume? {
   spec exact = to_tenth_of_litre(millilitres * ahead.micros(), span.micros())
   claim match result {
     some(litres) => litres.units == exact
-    none => exact > 1_000_000_000
+    none => exact > max_expected_millilitres
   }
 
   divisor = 100 * i128(span.micros())
@@ -219,7 +224,8 @@ spec fn released_millilitres(
 
 pub spec fn are_within_limit(recent: [Milking], now: Moment, collection: Moment) -> Bool {
   every milking in recent {
-    expected_millilitres(milkings_of(milking.cow, recent), now, collection) <= 1_000_000_000
+    expected_millilitres(milkings_of(milking.cow, recent), now, collection)
+      <= max_expected_millilitres
   }
 }
 
