@@ -1,0 +1,102 @@
+// Warns that a cow's marks disagree with the time of her release.
+part of warnings
+
+fn describe_unmarked_before_release(milking: Milking) -> Text {
+  "{describe_unmarked(milking)}, before her release."
+}
+
+fn describe_marked_after_release(milking: Milking) -> Text {
+  "{milking.cow} was still marked at {timestamp(milking.time)}, after her release."
+}
+
+fn doubtful_releases(recent: ByCow, releases: Releases) -> List<Warning> {
+  proved require has_distinct_milkings(recent.milkings)
+  claim are_in_order(result)
+  claim every warning: Warning {
+    result.has(warning) == doubts_a_release(warning, recent.milkings, releases)
+  }
+
+  spec cows = recent.histories.map(history => history.cow)
+  var warnings = List<Warning>()
+  for at, history in recent.histories {
+    invariant are_in_order(warnings)
+    invariant every warning: Warning {
+      warnings.has(warning)
+        == (doubts_a_release(warning, recent.milkings, releases)
+          and released_cow(warning) is some(named)
+          and cows[..at].has(named))
+    }
+
+    release = releases.get(history.cow) else continue
+    hers = check_release(history.milkings, release)
+    prove every warning: Warning {
+      hers.has(warning)
+        == (doubts_a_release(warning, recent.milkings, releases)
+          and released_cow(warning) == history.cow)
+    }
+
+    // Hers come after those of the cows before her.
+    prove every earlier in warnings {
+      released_cow(earlier) is some(named) and is_listed_before(named, history.cow)
+    }
+
+    prove every later in hers { released_cow(later) == history.cow }
+    prove every earlier in warnings {
+      every later in hers { comes_before(earlier, later) }
+    }
+
+    warnings += hers
+  }
+
+  warnings
+}
+
+// `own` is one cow's recent milkings.
+fn check_release(own: [Milking], release: Moment) -> List<Warning> {
+  proved require own.size > 0, own.all_distinct(milking => milking.time)
+  proved require every milking in own { milking.cow == own[0].cow }
+  claim are_in_order(result)
+  claim every warning: Warning {
+    result.has(warning) == doubts_her_release(warning, own, release)
+  }
+
+  var warnings = List<Warning>()
+  before = own.filter(milking => milking.time < release)
+  if before.max_by(milking => milking.time) is some(last) and not last.withhold {
+    warnings.push(:unmarked_before_release(last))
+  }
+
+  last = latest(own)
+  if last.withhold and last.time > release { warnings.push(:marked_after_release(last)) }
+
+  warnings
+}
+
+// Whether this is a warning about a release, and is called for.
+spec fn doubts_a_release(warning: Warning, recent: [Milking], releases: Releases) -> Bool {
+  cow = released_cow(warning) else return false
+  release = releases.get(cow) else return false
+  doubts_her_release(warning, milkings_of(cow, recent), release)
+}
+
+// The cow that a warning names, if it's about a release.
+spec fn released_cow(warning: Warning) -> Cow? {
+  match warning {
+    :unmarked_before_release(milking) | :marked_after_release(milking) => milking.cow
+    else => none
+  }
+}
+
+spec fn doubts_her_release(warning: Warning, own: [Milking], release: Moment) -> Bool {
+  match warning {
+    :unmarked_before_release(last) => own.has(last)
+      and not last.withhold
+      and last.time < release
+      and every other in own { not (last.time < other.time < release) }
+    :marked_after_release(last) => own.has(last)
+      and last.withhold
+      and last.time > release
+      and every other in own { other.time <= last.time }
+    else => false
+  }
+}
