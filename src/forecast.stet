@@ -17,7 +17,9 @@ import ./snapshot {
   refuse_repeated_milkings, spec_of_snapshot,
 }
 import ./tank { Tank, Volumes }
-import ./warnings { Warning, are_in_order, doubted_cows_are_named, find_warnings, is_called_for }
+import ./warnings {
+  Warning, are_in_order, disagreeing_marks_get_warnings, find_warnings, is_called_for,
+}
 
 // The next collection isn't after the time of the forecast, or is more than 7 days after it.
 pub data CollectionOutOfRange { now: Moment, next_collection: Moment }
@@ -98,7 +100,7 @@ pub fn Forecast.new(
   cows = unmarked_cows(snapshot.uncollected) + unmarked_cows(expected)
   herd = estimate_herd(cows, snapshot.past_samples, snapshot.past_collections, snapshot.freshness)
   warnings = find_warnings(snapshot, releases)
-  proof doubted_cows_are_named(warnings, snapshot.recent, releases)
+  proof disagreeing_marks_get_warnings(warnings, snapshot.recent, releases)
 
   Forecast {
     now,

@@ -59,12 +59,12 @@ pub fn find_warnings(snapshot: Snapshot, releases: Releases) -> List<Warning> {
 
   now = snapshot.freshness.now
   recent = ByCow(snapshot.recent)
-  behind = old_milkings(snapshot.all_milkings, now)
-  released = doubtful_releases(recent, releases)
-  missed = missed_marks(snapshot.uncollected, snapshot.all_milkings, now)
-  late = late_results(snapshot.past_collections)
-  unknown = unknown_cows(snapshot.all_milkings, snapshot.past_samples, snapshot.freshness)
-  rates = doubtful_rates(recent, now)
+  behind = find_old_milkings(snapshot.all_milkings, now)
+  released = find_release_warnings(recent, releases)
+  missed = find_missed_marks(snapshot.uncollected, snapshot.all_milkings, now)
+  late = find_late_results(snapshot.past_collections)
+  unknown = find_unknown_cows(snapshot.all_milkings, snapshot.past_samples, snapshot.freshness)
+  rates = find_rate_warnings(recent, now)
 
   // Without this step, the prover gets lost among so many lists.
   spec all = behind + released + missed + late + unknown + rates
@@ -87,7 +87,7 @@ pub spec fn is_called_for(warning: Warning, snapshot: Snapshot, releases: Releas
   match warning {
     :old_milkings(latest) => is_out_of_date(latest, snapshot.all_milkings, now)
     :unmarked_before_release(_) | :marked_after_release(_) =>
-      doubts_a_release(warning, snapshot.recent, releases)
+      releases_call_for(warning, snapshot.recent, releases)
     :missed_mark(milking) =>
       snapshot.uncollected.has(milking) and is_missed_mark(milking, snapshot.all_milkings, now)
     :late_result(measure, count) =>

@@ -2,9 +2,13 @@
 part of warnings
 
 // If a cow's latest milking disagrees with her release, a warning names her.
-pub proof fn doubted_cows_are_named(warnings: [Warning], recent: [Milking], releases: Releases) {
+pub proof fn disagreeing_marks_get_warnings(
+  warnings: [Warning],
+  recent: [Milking],
+  releases: Releases,
+) {
   require every warning: Warning {
-    if doubts_a_release(warning, recent, releases) { warnings.has(warning) }
+    if releases_call_for(warning, recent, releases) { warnings.has(warning) }
   }
 
   claim every cow: Cow {
@@ -19,8 +23,10 @@ pub proof fn doubted_cows_are_named(warnings: [Warning], recent: [Milking], rele
     }
   } by {
     if milkings_of(cow, recent).max_by(milking => milking.time) is some(last) {
+      prove milkings_of(cow, recent).has(last) and last.cow == cow
+      prove every other in milkings_of(cow, recent) { other.time <= last.time }
       prove if releases.get(cow) is some(release) and not last.withhold and last.time < release {
-        doubts_a_release(:unmarked_before_release(last), recent, releases)
+        releases_call_for(:unmarked_before_release(last), recent, releases)
       }
     }
   }
@@ -39,7 +45,7 @@ pub proof fn doubted_cows_are_named(warnings: [Warning], recent: [Milking], rele
           and last.withhold
           and last.time > release
           and every other in hers { other.time <= last.time } {
-        doubts_a_release(:marked_after_release(last), recent, releases)
+        releases_call_for(:marked_after_release(last), recent, releases)
       }
     }
   }

@@ -6,7 +6,7 @@ fn describe_late_result(measure: Measure, count: Size) -> Text {
   "No {measure.name} result for the last {span}. If the lab is late, the band may change."
 }
 
-fn late_results(collections: [Collection]) -> List<Warning> {
+fn find_late_results(collections: [Collection]) -> List<Warning> {
   claim are_in_order(result)
   claim every warning: Warning {
     result.has(warning)
@@ -26,8 +26,8 @@ fn collections_since_result(measure: Measure, collections: [Collection]) -> Size
   claim result == trailing_blanks(measure, collections)
 
   tested = collections.filter(collection => collection.readings.level(measure) is not none)
-  latest = tested.max_by(collection => collection.time) else return collections.size
-  collections.count(collection => collection.time > latest.time)
+  newest = tested.max_by(collection => collection.time) else return collections.size
+  collections.count(collection => collection.time > newest.time)
 }
 
 // How many collections have no result, and aren't followed by one.

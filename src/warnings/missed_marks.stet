@@ -8,7 +8,7 @@ fn describe_missed_mark(milking: Milking) -> Text {
   "{describe_unmarked(milking)}, between marked ones."
 }
 
-fn missed_marks(uncollected: [Milking], milkings: [Milking], now: Moment) -> List<Warning> {
+fn find_missed_marks(uncollected: [Milking], milkings: [Milking], now: Moment) -> List<Warning> {
   proved require uncollected.all_distinct(milking => (milking.cow, milking.time))
   claim are_in_order(result)
   claim every warning: Warning {

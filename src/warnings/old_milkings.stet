@@ -8,15 +8,15 @@ fn describe_old_milkings(time: Moment) -> Text {
   "The latest milking was at {timestamp(time)}, over 12 hours ago. Any milk since then is left out."
 }
 
-fn old_milkings(milkings: [Milking], now: Moment) -> List<Warning> {
+fn find_old_milkings(milkings: [Milking], now: Moment) -> List<Warning> {
   claim result.size <= 1
   claim every warning: Warning {
     result.has(warning) == (warning is :old_milkings(time) and is_out_of_date(time, milkings, now))
   }
 
   times = milkings.map(milking => milking.time).filter(time => time <= now)
-  latest = times.max() else return []
-  if now - latest > longest_pause_in_milking { [:old_milkings(latest)] } else { [] }
+  newest = times.max() else return []
+  if now - newest > longest_pause_in_milking { [:old_milkings(newest)] } else { [] }
 }
 
 // Whether there's a milking at `latest`, over 12 hours ago, and none from then up to now.

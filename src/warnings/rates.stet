@@ -10,7 +10,7 @@ fn describe_guessed_milk(cow: Cow) -> Text {
   "{cow} has under 6 hours of milkings, so her expected milk is a guess."
 }
 
-fn doubtful_rates(recent: ByCow, now: Moment) -> List<Warning> {
+fn find_rate_warnings(recent: ByCow, now: Moment) -> List<Warning> {
   claim are_in_order(result)
   claim every warning: Warning {
     result.has(warning) == match warning {

@@ -9,11 +9,11 @@ fn describe_marked_after_release(milking: Milking) -> Text {
   "{milking.cow} was still marked at {timestamp(milking.time)}, after her release."
 }
 
-fn doubtful_releases(recent: ByCow, releases: Releases) -> List<Warning> {
+fn find_release_warnings(recent: ByCow, releases: Releases) -> List<Warning> {
   proved require has_distinct_milkings(recent.milkings)
   claim are_in_order(result)
   claim every warning: Warning {
-    result.has(warning) == doubts_a_release(warning, recent.milkings, releases)
+    result.has(warning) == releases_call_for(warning, recent.milkings, releases)
   }
 
   spec cows = recent.histories.map(history => history.cow)
@@ -22,16 +22,16 @@ fn doubtful_releases(recent: ByCow, releases: Releases) -> List<Warning> {
     invariant are_in_order(warnings)
     invariant every warning: Warning {
       warnings.has(warning)
-        == (doubts_a_release(warning, recent.milkings, releases)
+        == (releases_call_for(warning, recent.milkings, releases)
           and released_cow(warning) is some(named)
           and cows[..at].has(named))
     }
 
     release = releases.get(history.cow) else continue
-    hers = check_release(history.milkings, release)
+    hers = compare_marks_with_release(history.milkings, release)
     prove every warning: Warning {
       hers.has(warning)
-        == (doubts_a_release(warning, recent.milkings, releases)
+        == (releases_call_for(warning, recent.milkings, releases)
           and released_cow(warning) == history.cow)
     }
 
@@ -52,12 +52,16 @@ fn doubtful_releases(recent: ByCow, releases: Releases) -> List<Warning> {
 }
 
 // `own` is one cow's recent milkings.
-fn check_release(own: [Milking], release: Moment) -> List<Warning> {
+fn compare_marks_with_release(own: [Milking], release: Moment) -> List<Warning> {
   proved require own.size > 0, own.all_distinct(milking => milking.time)
   proved require every milking in own { milking.cow == own[0].cow }
   claim are_in_order(result)
   claim every warning: Warning {
-    result.has(warning) == doubts_her_release(warning, own, release)
+    result.has(warning) == match warning {
+      :unmarked_before_release(milking) => is_unmarked_before_release(milking, own, release)
+      :marked_after_release(milking) => is_marked_after_release(milking, own, release)
+      else => false
+    }
   }
 
   var warnings = List<Warning>()
@@ -73,10 +77,15 @@ fn check_release(own: [Milking], release: Moment) -> List<Warning> {
 }
 
 // Whether this is a warning about a release, and is called for.
-spec fn doubts_a_release(warning: Warning, recent: [Milking], releases: Releases) -> Bool {
+spec fn releases_call_for(warning: Warning, recent: [Milking], releases: Releases) -> Bool {
   cow = released_cow(warning) else return false
   release = releases.get(cow) else return false
-  doubts_her_release(warning, milkings_of(cow, recent), release)
+  own = milkings_of(cow, recent)
+  match warning {
+    :unmarked_before_release(milking) => is_unmarked_before_release(milking, own, release)
+    :marked_after_release(milking) => is_marked_after_release(milking, own, release)
+    else => false
+  }
 }
 
 // The cow that a warning names, if it's about a release.
@@ -87,16 +96,18 @@ spec fn released_cow(warning: Warning) -> Cow? {
   }
 }
 
-spec fn doubts_her_release(warning: Warning, own: [Milking], release: Moment) -> Bool {
-  match warning {
-    :unmarked_before_release(last) => own.has(last)
-      and not last.withhold
-      and last.time < release
-      and every other in own { not (last.time < other.time < release) }
-    :marked_after_release(last) => own.has(last)
-      and last.withhold
-      and last.time > release
-      and every other in own { other.time <= last.time }
-    else => false
-  }
+// Whether `last` is her last milking before her release, and is unmarked.
+spec fn is_unmarked_before_release(last: Milking, own: [Milking], release: Moment) -> Bool {
+  own.has(last)
+    and not last.withhold
+    and last.time < release
+    and every other in own { not (last.time < other.time < release) }
+}
+
+// Whether `last` is her latest milking, and is marked though it's after her release.
+spec fn is_marked_after_release(last: Milking, own: [Milking], release: Moment) -> Bool {
+  own.has(last)
+    and last.withhold
+    and last.time > release
+    and every other in own { other.time <= last.time }
 }

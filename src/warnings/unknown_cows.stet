@@ -3,7 +3,11 @@ part of warnings
 
 fn describe_unknown_cow(cow: Cow) -> Text { "{cow} has a sample but no milking." }
 
-fn unknown_cows(milkings: [Milking], samples: [Sample], freshness: Freshness) -> List<Warning> {
+fn find_unknown_cows(
+  milkings: [Milking],
+  samples: [Sample],
+  freshness: Freshness,
+) -> List<Warning> {
   claim are_in_order(result)
   claim every warning: Warning {
     result.has(warning)
