@@ -58,12 +58,14 @@ pub fn find_warnings(snapshot: Snapshot, releases: Releases) -> List<Warning> {
   }
 
   now = snapshot.freshness.now
-  recent = ByCow(snapshot.recent)
   behind = find_old_milkings(snapshot.all_milkings, now)
-  released = find_release_warnings(recent, releases)
   missed = find_missed_marks(snapshot.uncollected, snapshot.all_milkings, now)
   late = find_late_results(snapshot.past_collections)
   unknown = find_unknown_cows(snapshot.all_milkings, snapshot.past_samples, snapshot.freshness)
+
+  // This copies the recent milkings, so it comes last, when the others have freed their memory.
+  recent = ByCow(snapshot.recent)
+  released = find_release_warnings(recent, releases)
   rates = find_rate_warnings(recent, now)
 
   // Without this step, the prover gets lost among so many lists.
