@@ -5,7 +5,7 @@ fn band_of(fat: Percent, protein: Percent, cells: CellCount) -> Size? {
   best_band([premium, standard], Quality { fat, protein, cells })
 }
 
-test "a value on the limit meets it" {
+test "a value on a band's limit meets it" {
   expect band_of(4.30, 3.50, 150) == 0
   expect band_of(0.01, 0.01, 400) == 1
 }

@@ -79,6 +79,6 @@ test "each list is its band's cheapest, however the bands cross" (seed: u64) {
   _ = check_advice(seed)
 }
 
-test "so it is for 1,000 fixed farms, hundreds of which get several lists" {
+test "1,000 fixed farms with crossing bands get the cheapest lists, and hundreds get several" {
   expect List.filled_by(1000, seed => check_advice(u64(seed))).count(lists => lists > 1) > 300
 }

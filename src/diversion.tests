@@ -94,7 +94,7 @@ test "a cow that was never sampled isn't suggested" {
   expect suggest(Forecast(records, simple_terms, now)).diversions.is_empty()
 }
 
-test "nor is one whose only sample is dated after the forecast" {
+test "a cow whose only sample is dated after the forecast isn't suggested" {
   var records = farm([anna, TestCow { name: "Bertha", cells: 900 }])
   records.samples[1].time = now + 1s
   records.collections[0].readings = Readings { fat: 4.40, protein: 3.50, cells: 900 }

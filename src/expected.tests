@@ -20,7 +20,7 @@ test "her rate leaves out her earliest milking, whatever their order" {
     == [Milking { cow: "Anna", time: now + 24h, litres: 24, withhold: false }]
 }
 
-test "the 72 hours include both their ends, and nothing beyond" {
+test "the 72 hours of recent milkings include both their ends, and nothing beyond" {
   expect litres_from([milked(72h, 1), milked(0s, 30)]) == 10
   expect litres_from([milked(72h + 1us, 1), milked(0s, 30), milked(-1us, 1)]) == 60
 }
@@ -36,7 +36,7 @@ test "under 6 hours of milkings are taken as 12 hours' milk" {
   expect litres_from([milked(6h - 1us, 4), milked(0s, 5)]) == 18
 }
 
-test "it's rounded once, with halves going up, and 0 litres are left out" {
+test "expected milk is rounded once, with halves going up, and 0 litres are left out" {
   expect litres_from([milked(1h, 6.025)]) == 12.1
   expect litres_from([milked(1h, 6.025)], ahead: 24h - 1us) == 12
   expect litres_from([milked(1h, 0.025)]) == 0.1
@@ -112,7 +112,7 @@ test "a release does nothing for unmarked milk, a cow that has stopped, or anoth
   expect parts_from([milked(1h, 6, withhold: true, cow: "anna")], release) == (12, 0)
 }
 
-test "the million litres are for her two parts together" {
+test "the limit of a million litres is for a cow's marked and released milk together" {
   expect parts_from([milked(1h, 500_000.024, withhold: true)], now + 12h) == (500_000, 500_000)
   expect parts_from([milked(1h, 500_000.025, withhold: true)], now + 12h) fails TooMuchMilk { .. }
 }

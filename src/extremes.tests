@@ -120,7 +120,7 @@ fn check_search(seed: u64, next_collection: Moment? = none) -> Bool {
 
 test "a generated extreme farm gets the cheapest list" (seed: u64) { _ = check_search(seed) }
 
-test "so do 1,000 fixed ones, hundreds of which need a list" {
+test "1,000 fixed extreme farms get the cheapest list, and hundreds need one" {
   expect List.filled_by(1000, seed => check_search(u64(seed))).count(is_needed => is_needed) > 300
 }
 
@@ -128,7 +128,7 @@ test "a generated extreme plan gets the cheapest list" (seed: u64) {
   _ = check_search(seed, now + 12h)
 }
 
-test "so do 1,000 fixed plans, hundreds of which need a list" {
+test "1,000 fixed extreme plans get the cheapest list, and hundreds need one" {
   needed = List.filled_by(1000, seed => check_search(u64(seed), now + 12h))
   expect needed.count(is_needed => is_needed) > 200
 }

@@ -389,7 +389,7 @@ test "a generated farm gets the model's forecast, and the cheapest lists" (seed:
   _ = compare_with_model(seed)
 }
 
-test "so do 5,000 fixed farms, hundreds of which need a diversion" {
+test "5,000 fixed farms agree with the model, and hundreds need a diversion" {
   var diversions = 0
   for seed in 0..5000 { diversions += compare_with_model(u64(seed)) }
   expect diversions > 500
@@ -399,7 +399,7 @@ test "a generated plan is the model's, and has the cheapest lists" (seed: u64) {
   _ = compare_with_model(seed, is_plan: true)
 }
 
-test "so it is for 4,000 fixed plans, hundreds of which need a diversion" {
+test "4,000 fixed plans agree with the model, and hundreds need a diversion" {
   var diversions = 0
   for seed in 0..4000 { diversions += compare_with_model(u64(seed), is_plan: true) }
   expect diversions > 300
@@ -409,7 +409,7 @@ test "a generated plan with releases is the model's, and has the cheapest lists"
   _ = compare_with_model(seed, is_plan: true, has_releases: true)
 }
 
-test "so it is for 4,000 fixed ones, over 50 of whose lists have a partly released cow" {
+test "4,000 fixed plans with releases agree with the model, and over 50 lists have a partly released cow" {
   var diversions = 0
   for seed in 0..4000 {
     diversions += compare_with_model(u64(seed), is_plan: true, has_releases: true)
@@ -454,7 +454,7 @@ test "the cows that are named as staying out account for all the marked expected
   _ = compare_staying_out(seed)
 }
 
-test "so they do in 2,000 fixed plans, hundreds of which name none, and hundreds several" {
+test "2,000 fixed plans name the cows that stay out: hundreds name none, and hundreds several" {
   var counts = List<Size>()
   for seed in 0..2000 { counts.push(compare_staying_out(u64(seed))) }
   expect counts.count(count => count == 0) > 200
@@ -532,7 +532,7 @@ fn compare_warnings(seed: u64, due: Moment? = none) -> List<Warning> {
 
 test "a careless farm gets the model's warnings" (seed: u64) { _ = compare_warnings(seed) }
 
-test "so do 3,000 fixed ones, with hundreds of each kind of warning" {
+test "3,000 fixed careless farms get the model's warnings, with hundreds of each kind" {
   var given = List<Warning>()
   for seed in 0..3000 { given += compare_warnings(u64(seed)) }
   expect given.count(warning => warning is :old_milkings(_)) > 300
@@ -545,7 +545,7 @@ test "a careless farm's plan gets the model's warnings" (seed: u64) {
   _ = compare_warnings(seed, due: now + 24h)
 }
 
-test "so do 3,000 fixed plans, with hundreds of each kind of warning about a release" {
+test "3,000 fixed careless plans get the model's warnings, with hundreds about releases" {
   var given = List<Warning>()
   for seed in 0..3000 { given += compare_warnings(u64(seed), due: now + 24h) }
   expect given.count(warning => warning is :unmarked_before_release(_)) > 300

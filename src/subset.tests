@@ -9,7 +9,11 @@ fn goals_of(items: [Item], first: Int, second: Int) -> List<Goal> {
   ]
 }
 
-test "finds as cheap a choice as trying them all does" (items: Items, first: Small, second: Small) {
+test "the search finds as cheap a choice as trying all does" (
+  items: Items,
+  first: Small,
+  second: Small,
+) {
   for count in 0..=items.size {
     var passing = List<List<Size>>()
     for bits in 0..(1 << items.size) {
@@ -34,7 +38,7 @@ test "finds as cheap a choice as trying them all does" (items: Items, first: Sma
   }
 }
 
-test "when the steps run out, it says so and keeps the best so far" {
+test "when the steps run out, the search says so and keeps the best so far" {
   costs: List<Size> = [5, 4, 3, 2, 1]
 
   var budget = Budget { steps: 5 + 2 * (1 + accept_steps) }

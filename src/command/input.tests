@@ -96,7 +96,7 @@ test "a space of any kind around a name doesn't make her another cow" with scena
   })
 }
 
-test "nor can such a space hide a repeat of a marked milking, or be a name" with scenarios {
+test "a no-break space can't hide a repeat of a marked milking, or be a name" with scenarios {
   with_demo(() => {
     edit_file("m.csv", "Hiltje,2027-01-06T07:22", "Geertje\u{a0},2027-01-06T07:11")
     expect tankbands() == refused("m.csv: cow Geertje has two milkings at 2027-01-06T06:11:00Z")

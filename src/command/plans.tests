@@ -232,7 +232,7 @@ test "after I follow a list, the next plan says that it counts on her staying ou
     edit_file("m.csv", "07T17:16:00+01:00,11.8,no", "07T17:16:00+01:00,11.8,yes")
     add_row("c.csv", "2027-01-08T05:00:00+01:00,459,4.41,3.53,280")
 
-    result = tankbands("--next-collection 2027-01-09T05:00:00+01:00", "2027-01-08T05:00:00+01:00")
+    result = plan(collection: "2027-01-09T05:00:00+01:00", at: "2027-01-08T05:00:00+01:00")
     expect_lines(result, [
       expected_line("259.5", "214.6", "44.9", "44.9"),
       "Likely band: Standard\n",
@@ -243,7 +243,7 @@ test "after I follow a list, the next plan says that it counts on her staying ou
   })
 }
 
-test "only her marked litres are said to stay out, whoever is diverted" with scenarios {
+test "only a cow's marked litres are said to stay out, whoever is diverted" with scenarios {
   divert = each("", "--divert Bertha", "--divert Geertje")
   with_demo(() => {
     expect_staying_out(plan(divert), "Geertje (20.9 L)")

@@ -97,7 +97,7 @@ test "a release that frees nothing leaves the report as it is" with scenarios {
   })
 }
 
-test "--divert takes her released milk too, which doesn't count as marked" with scenarios {
+test "--divert takes a cow's released milk, which doesn't count as marked" with scenarios {
   with_demo(() => {
     expect_lines(plan("{release_geertje} --divert Bertha --divert Geertje"), [
       expected_line("271.1", "224.5", "46.6", "10.4"),
@@ -164,7 +164,7 @@ test "a release is a name and a time" with scenarios {
   })
 }
 
-test "the name is all that comes before the last =" with scenarios {
+test "a release's name is all that comes before the last =" with scenarios {
   with_demo(() => {
     released = plan(release_geertje)
     edit_file("m.csv", "Geertje", "NL=12=")

@@ -45,23 +45,26 @@ fn add_jet_and_kee() {
 }
 
 test "milkings that are over 12 hours behind get a warning, with or without a plan" with scenarios {
-  options = each("", "--next-collection 2027-01-08T05:00:00+01:00")
   with_demo(() => {
-    expect_warnings(tankbands(options, at: "2027-01-07T06:33:00+01:00"), [])
-    expect_warnings(tankbands(options, at: "2027-01-07T06:33:01+01:00"), [out_of_date])
-    expect_warnings(tankbands(options, at: evening), [out_of_date])
+    on_time = "2027-01-07T06:33:00+01:00"
+    expect_warnings(tankbands(at: on_time), [])
+    expect_warnings(plan(at: on_time), [])
+
+    behind = each("2027-01-07T06:33:01+01:00", evening)
+    expect_warnings(tankbands(at: behind), [out_of_date])
+    expect_warnings(plan(at: behind), [out_of_date])
   })
 }
 
-test "so do milkings that are too old for a plan to expect anything" with scenarios {
+test "milkings that are too old for a plan to expect anything get a warning" with scenarios {
   with_demo(() => {
-    result = tankbands("--next-collection 2027-01-11T05:00:00+01:00", "2027-01-10T05:00:00+01:00")
+    result = plan(collection: "2027-01-11T05:00:00+01:00", at: "2027-01-10T05:00:00+01:00")
     expect_lines(result, ["Expected 0 L:"])
     expect_warnings(result, [out_of_date])
   })
 }
 
-test "a list that misses its band once the morning's milk is added comes with that warning"
+test "a list that misses its band for lack of the morning's milkings comes with a warning"
     with scenarios {
   with_demo(() => {
     edit_file("t.json", "250", "245")
@@ -112,7 +115,8 @@ test "an unmarked milking before her release gets a warning, even once it's coll
   })
 }
 
-test "but not if it's at the very time of her release, or is a failed visit" with scenarios {
+test "an unmarked milking at the very time of her release, or a failed visit, gets no warning"
+    with scenarios {
   with_demo(() => {
     add_row("m.csv", "Geertje,2027-01-07T04:00:00+01:00,9,no")
     expect_warnings(plan("--release Geertje=2027-01-07T04:00:00+01:00"), [])
@@ -123,7 +127,7 @@ test "but not if it's at the very time of her release, or is a failed visit" wit
   })
 }
 
-test "releasing a cow with no marks adds that warning, and changes nothing else" with scenarios {
+test "releasing a cow with no marks adds a warning, and changes nothing else" with scenarios {
   with_demo(() => {
     expect plan("--release Anna=2027-01-07T17:00:00+01:00") == warned(plan(), unmarked_anna)
   })
@@ -151,8 +155,8 @@ test "a cow that nothing is expected of gets both warnings about her release" wi
   with_demo(() => {
     add_row("m.csv", "Kee,2027-01-06T05:30:00+01:00,8,no")
     add_row("m.csv", "Kee,2027-01-06T05:50:00+01:00,0,yes")
-    options = "--next-collection 2027-01-08T05:00:00+01:00 --release Kee=2027-01-06T05:40:00+01:00"
-    expect_warnings(tankbands(options, at: "2027-01-07T06:00:00+01:00"), [
+    result = plan("--release Kee=2027-01-06T05:40:00+01:00", at: "2027-01-07T06:00:00+01:00")
+    expect_warnings(result, [
       "Kee has an unmarked milking at 2027-01-06T04:30:00Z (8 L), before her release.",
       "Kee was still marked at 2027-01-06T04:50:00Z, after her release.",
       stopped_kee,
@@ -175,7 +179,8 @@ test "an unmarked milking between marked ones gets a warning, even if she's dive
   })
 }
 
-test "the earlier mark may be from before the last collection, up to 48 hours back" with scenarios {
+test "a mark up to 48 hours before a missed one counts, even if it's been collected"
+    with scenarios {
   with_demo(() => {
     edit_file("m.csv", "10.2,yes", "10.2,no")
     add_row("m.csv", "Geertje,2027-01-04T07:11:00+01:00,10,yes")
@@ -222,14 +227,14 @@ test "each result that the last collection lacks gets a warning" with scenarios 
   })
 }
 
-test "only the blanks after a measure's latest result count" with scenarios {
+test "only the blanks after a measure's latest result count as late" with scenarios {
   with_demo(() => {
     blank_some_results()
     expect_warnings(tankbands(), [late_cells])
   })
 }
 
-test "an empty tank gets its warnings too, after the count of later records" with scenarios {
+test "an empty tank gets its warnings, after the count of later records" with scenarios {
   with_demo(() => {
     blank_some_results()
     add_row("m.csv", "Ida,2027-01-07T05:00:01+01:00,10,no")
@@ -252,7 +257,7 @@ test "each name with a sample but no milking gets a warning" with scenarios {
   })
 }
 
-test "but not if her sample is stale" with scenarios {
+test "a name with no milking gets no warning if its sample is stale" with scenarios {
   with_demo(() => {
     misspell_bertha_and_sample_jet()
     expect_warnings(tankbands("--stale-days 41"), [unknown_bertha])
@@ -262,7 +267,7 @@ test "but not if her sample is stale" with scenarios {
   })
 }
 
-test "nor if she has a milking that was collected long ago" with scenarios {
+test "a sampled cow isn't unknown if she has a milking that was collected long ago" with scenarios {
   with_demo(() => {
     misspell_bertha_and_sample_jet()
     add_row("m.csv", "Jet,2026-12-01T06:00:00+01:00,8,no")
@@ -297,7 +302,7 @@ test "6 hours of milkings are enough for a rate" with scenarios {
   })
 }
 
-test "that warning comes first, then those about releases by cow, and then the rest"
+test "old milkings are warned of first, then releases by cow, and then missed marks"
     with scenarios {
   releases = "--release Geertje=2027-01-06T15:00:00+01:00 --release Anna=2027-01-09T05:00:00+01:00"
   with_demo(() => {
@@ -314,7 +319,7 @@ test "that warning comes first, then those about releases by cow, and then the r
   })
 }
 
-test "the three kinds of warning come in order, and a name is given once" with scenarios {
+test "missed marks come before late results, and then each unknown name comes once" with scenarios {
   with_demo(() => {
     add_row("m.csv", unmarked_milking)
     blank_some_results()
@@ -323,7 +328,7 @@ test "the three kinds of warning come in order, and a name is given once" with s
   })
 }
 
-test "a plan's warnings come after the others, together in order of cow" with scenarios {
+test "the warnings about rates come last, together in order of cow" with scenarios {
   with_demo(() => {
     add_jet_and_kee()
     add_row("m.csv", "Aaltje,2027-01-07T04:00:00+01:00,0,yes")
@@ -337,7 +342,7 @@ test "a plan's warnings come after the others, together in order of cow" with sc
   })
 }
 
-test "a release leaves the other warnings as they are" with scenarios {
+test "a release's warning hides neither a missed mark nor the warnings about rates" with scenarios {
   with_demo(() => {
     add_jet_and_kee()
     add_row("m.csv", unmarked_milking)
