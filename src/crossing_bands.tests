@@ -3,6 +3,7 @@
 import random { Rng }
 import ./buyer { Band, Bands, Terms }
 import ./diversion { suggest }
+import ./every_list { PricedList, every_list, expect_cheapest_lists }
 import ./farms { TestCow, farm, now, simple_terms }
 import ./forecast { Forecast }
 import ./milk { Cow, Litres }
@@ -47,31 +48,20 @@ fn check_advice(seed: u64) -> Size {
   bands = random_bands(edit rng, records) else return 0
   forecast = Forecast(records, Terms { ..simple_terms, bands }, now)
 
-  // The cost of each list that gives a band, as a number of cows and then their milk.
-  var costs = Map<Size, List<(Size, Litres)>>()
-  for bits in 0..(1 << names.size) {
-    cows = List.filled_by(names.size, at => at).filter(at => ((bits >> at) & 1) == 1)
-    outcome = forecast.outcome(cows.map(at => names[at]))
-    band = outcome.grade?.band else continue
-    costs.get_or_insert(band, []).push((cows.size, outcome.tank.diverted))
-  }
+  allowed = every_list(names).filter_map(cows => {
+    outcome = forecast.outcome(cows)
+    PricedList { band: try outcome.grade?.band, cost: (cows.size, outcome.tank.diverted.units) }
+  })
 
   advice = suggest(forecast, names.size)
   expect advice.is_complete
 
-  // Nobody is told to lose more than they have to for a band.
-  suggested = advice.diversions.map(diversion => {
-    (diversion.band, (diversion.cows.size, diversion.outcome.tank.diverted))
+  suggested = advice.diversions.map(diversion => PricedList {
+    band: diversion.band,
+    cost: (diversion.cows.size, diversion.outcome.tank.diverted.units),
   })
 
-  for (band, cost) in suggested { expect costs.get(band)?.min() == cost }
-
-  // A band may only go without a list if a better band's list costs no more.
-  for band in 0..(forecast.outcome().grade?.band else bands.size) {
-    cost = costs.get(band)?.min() else continue
-    expect suggested.any(((reached, spent)) => reached <= band and spent <= cost)
-  }
-
+  expect_cheapest_lists(suggested, allowed, forecast.outcome().grade?.band else bands.size)
   suggested.size
 }
 

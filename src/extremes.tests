@@ -5,6 +5,7 @@ import random { Rng }
 import ./average { Average }
 import ./buyer { Band, Rule, Terms }
 import ./diversion { suggest }
+import ./every_list { every_list }
 import ./farms { hour, now }
 import ./forecast { Forecast }
 import ./milk { Collection, Cow, Milking, Sample, Volume }
@@ -95,9 +96,8 @@ fn check_search(seed: u64, next_collection: Moment? = none) -> Bool {
 
   forecast =
     Forecast(records, Terms { averaging, bands: [band] }, now, next_collection: next_collection)
-  costs = List.filled_by(1 << names.size, bits => bits).filter_map(bits => {
-    cows = List.filled_by(names.size, at => at).filter(at => ((bits >> at) & 1) == 1)
-    outcome = forecast.outcome(cows.map(at => names[at]))
+  costs = every_list(names).filter_map(cows => {
+    outcome = forecast.outcome(cows)
     if outcome.grade?.band == 0 { (cows.size, outcome.tank.diverted) } else { none }
   })
 

@@ -4,6 +4,7 @@ import random { Rng }
 import ./average { Average }
 import ./buyer { Band, Rule, Terms }
 import ./diversion { suggest }
+import ./every_list { PricedList, every_list, expect_cheapest_lists }
 import ./expected { Releases }
 import ./farms { hour, now, simple_terms }
 import ./forecast { Forecast }
@@ -345,39 +346,28 @@ fn compare_with_model(seed: u64, is_plan: Bool = false, has_releases: Bool = fal
   expect real_tank(forecast, []) == likely
   expect forecast.warnings == model_warnings(records, due, releases)
 
-  // Try every list of sampled cows, and keep the lowest cost of getting into each band.
+  // Try every list of sampled cows that's within the limit.
   max_cows = rng.below(6)
   sampled =
     names.filter(cow => own_samples(records, cow).any(sample => sample.readings != Readings {}))
-  var costs = Map<Int, List<(Int, Int)>>()
-  for bits in 0..(1 << sampled.size) {
-    cows = List
-      .filled_by(sampled.size, at => at)
-      .filter(at => ((bits >> at) & 1) == 1)
-      .map(at => sampled[at])
-    if cows.size > max_cows { continue }
+  allowed = every_list(sampled).filter(cows => cows.size <= max_cows).map(cows => {
     tank = model_tank(records, rules, due, releases, cows)
-    costs.get_or_insert(tank.band, []).push((cows.size, tank.diverted))
-  }
+    PricedList { band: tank.band, cost: (cows.size, tank.diverted) }
+  })
 
   advice = suggest(forecast, max_cows)
   expect advice.is_complete
 
-  var suggested = List<(Int, (Int, Int))>()
+  var suggested = List<PricedList>()
   for diversion in advice.diversions {
     tank = model_tank(records, rules, due, releases, diversion.cows)
     expect tank == real_tank(forecast, diversion.cows)
     expect tank.band == diversion.band < likely.band
     expect diversion.cows.all(cow => sampled.has(cow))
-    expect costs.get(tank.band)?.min() == (diversion.cows.size, tank.diverted)
-    suggested.push((tank.band, (diversion.cows.size, tank.diverted)))
+    suggested.push(PricedList { band: tank.band, cost: (diversion.cows.size, tank.diverted) })
   }
 
-  // A band may only go without a list if a better band's list costs no more.
-  for band in 0..likely.band {
-    cost = costs.get(band)?.min() else continue
-    expect suggested.any(((reached, spent)) => reached <= band and spent <= cost)
-  }
+  expect_cheapest_lists(suggested, allowed, likely.band)
 
   advice.diversions.count(diversion => {
     not has_releases

@@ -1,3 +1,5 @@
+import ./every_list { every_list }
+
 type Small = Int where -9 <= it <= 9
 data Item { cost: u8, first: Small, second: Small }
 type Items = List<Item> where it.size <= 9
@@ -16,8 +18,7 @@ test "the search finds as cheap a choice as trying all does" (
 ) {
   for count in 0..=items.size {
     var passing = List<List<Size>>()
-    for bits in 0..(1 << items.size) {
-      choice = List.filled_by(items.size, at => Size(at)).filter(at => ((bits >> at) & 1) == 1)
+    for choice in every_list(List.filled_by(items.size, at => Size(at))) {
       if choice.size == count
           and first + choice.sum(at => items[at].first) >= 0
           and second + choice.sum(at => items[at].second) >= 0
