@@ -3,7 +3,7 @@
 import random { Rng }
 import ./average { Average }
 import ./buyer { Band, Rule, Terms }
-import ./diversion { suggest }
+import ./diversion { Diversion, suggest }
 import ./every_list { PricedList, every_list, expect_cheapest_lists }
 import ./expected { Releases }
 import ./farms { hour, now, simple_terms }
@@ -320,17 +320,29 @@ fn treat_and_release(edit rng: Rng, edit records: Records, due: Moment) -> Relea
   releases
 }
 
-// Returns how many diversions were suggested. With releases, it counts just those that have a cow
-// whose milk is partly released.
-fn compare_with_model(seed: u64, is_plan: Bool = false, has_releases: Bool = false) -> Size {
-  var rng = random.new(seed)
-  var records = if is_plan { planning_records(edit rng) } else { random_records(edit rng) }
-  due: Moment? = if is_plan { now + [2m, 5h, 24h, 168h][rng.below(4)] } else { none }
-  var releases = Releases()
-  if has_releases and due is some(time) {
-    releases = treat_and_release(edit rng, edit records, time)
-  }
+// All that a forecast is made from, apart from the buyer's terms.
+data DrawnFarm { records: Records, due: Moment? = none, releases: Releases = Releases() }
 
+fn draw_farm(edit rng: Rng) -> DrawnFarm { DrawnFarm { records: random_records(edit rng) } }
+
+fn draw_plan(edit rng: Rng) -> DrawnFarm {
+  records = planning_records(edit rng)
+  DrawnFarm { records, due: now + [2m, 5h, 24h, 168h][rng.below(4)] }
+}
+
+fn draw_plan_with_releases(edit rng: Rng) -> DrawnFarm {
+  var plan = draw_plan(edit rng)
+  due = plan.due else panic("a plan has a collection")
+  plan.releases = treat_and_release(edit rng, edit plan.records, due)
+  plan
+}
+
+data Compared { forecast: Forecast, diversions: List<Diversion> }
+
+// Returns the library's answers, so that a test can see what its farms have covered.
+fn compare_with_model(seed: u64, draw: fn(edit Rng) -> DrawnFarm) -> Compared {
+  var rng = random.new(seed)
+  DrawnFarm { records, due, releases } = draw(edit rng)
   rules = [random_rule(edit rng), random_rule(edit rng), random_rule(edit rng)]
   averaging = ByMeasure { fat: rules[0], protein: rules[1], cells: rules[2] }
   terms = Terms { averaging, bands: copy bands[..] }
@@ -369,43 +381,51 @@ fn compare_with_model(seed: u64, is_plan: Bool = false, has_releases: Bool = fal
 
   expect_cheapest_lists(suggested, allowed, likely.band)
 
-  advice.diversions.count(diversion => {
-    not has_releases
-      or diversion.cows.any(cow => forecast.expected.count(milking => milking.cow == cow) == 2)
-  })
+  Compared { forecast, diversions: advice.diversions }
 }
 
 test "a generated farm gets the model's forecast, and the cheapest lists" (seed: u64) {
-  _ = compare_with_model(seed)
+  _ = compare_with_model(seed, draw_farm)
 }
 
 test "5,000 fixed farms agree with the model, and hundreds need a diversion" {
   var diversions = 0
-  for seed in 0..5000 { diversions += compare_with_model(u64(seed)) }
+  for seed in 0..5000 {
+    diversions += compare_with_model(u64(seed), draw_farm).diversions.size
+  }
+
   expect diversions > 500
 }
 
 test "a generated plan is the model's, and has the cheapest lists" (seed: u64) {
-  _ = compare_with_model(seed, is_plan: true)
+  _ = compare_with_model(seed, draw_plan)
 }
 
 test "4,000 fixed plans agree with the model, and hundreds need a diversion" {
   var diversions = 0
-  for seed in 0..4000 { diversions += compare_with_model(u64(seed), is_plan: true) }
+  for seed in 0..4000 {
+    diversions += compare_with_model(u64(seed), draw_plan).diversions.size
+  }
+
   expect diversions > 300
 }
 
 test "a generated plan with releases is the model's, and has the cheapest lists" (seed: u64) {
-  _ = compare_with_model(seed, is_plan: true, has_releases: true)
+  _ = compare_with_model(seed, draw_plan_with_releases)
 }
 
-test "4,000 fixed plans with releases agree with the model, and over 50 lists have a partly released cow" {
-  var diversions = 0
+test "4,000 fixed plans with releases agree with the model, and over 50 lists take released milk" {
+  var lists = 0
   for seed in 0..4000 {
-    diversions += compare_with_model(u64(seed), is_plan: true, has_releases: true)
+    Compared { forecast, diversions } = compare_with_model(u64(seed), draw_plan_with_releases)
+    lists += diversions.count(list => list.cows.any(cow => is_partly_released(cow, forecast)))
   }
 
-  expect diversions > 50
+  expect lists > 50
+}
+
+fn is_partly_released(cow: Cow, forecast: Forecast) -> Bool {
+  forecast.expected.count(milking => milking.cow == cow) == 2
 }
 
 // Reads a figure of the report, such as the 20.9 of "20.9 L".
@@ -414,9 +434,7 @@ fn read_litres(text: Str) -> Litres { Litres.read(text) else panic("that's a vol
 // Reads back what a plan's report says will stay out, and returns how many cows it names.
 fn compare_staying_out(seed: u64) -> Size {
   var rng = random.new(seed)
-  var records = planning_records(edit rng)
-  due = now + [2m, 5h, 24h, 168h][rng.below(4)]
-  releases = treat_and_release(edit rng, edit records, due)
+  DrawnFarm { records, due, releases } = draw_plan_with_releases(edit rng)
   forecast = Forecast(records, simple_terms, now, next_collection: due, releases: releases)
   diverted = names.filter(_ => rng.below(3) == 0)
   lines = describe_outcome(forecast, forecast.outcome(diverted)).lines()
