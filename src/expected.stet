@@ -86,7 +86,7 @@ fn released_volume(own: [Milking], now: Moment, collection: Moment, release: Mom
 // How well a cow's recent milkings show her rate.
 pub type Basis = stopped | guessed | measured
 
-// Here and below, `own` is one cow's recent milkings, of which she has at least one.
+// Throughout this file, `own` is one cow's recent milkings, of which she has at least one.
 pub fn basis_of(own: [Milking], now: Moment) -> Basis {
   require own.size > 0
   claim (result is :stopped) == has_stopped(own, now)

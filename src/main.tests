@@ -66,7 +66,8 @@ pub fn expected_line(all: Str, in_tank: Str, diverted: Str, marked: Str) -> Text
     + "of which {marked} L is marked for withholding\n"
 }
 
-// The line that follows it. `cows` is empty if there should be no such line.
+// Checks the line after the Expected line. `cows` is empty if no cow should be named as staying
+// out.
 pub fn expect_staying_out(result: CommandResult, cows: Str) {
   expect result.exit_code == 0
   expect result.stdout.lines()[3]

@@ -4,9 +4,10 @@ import ./quality { Readings }
 // The name or number that the farm knows a cow by. It's compared exactly as it's spelled.
 pub type Cow = Text where not it.is_empty(), "can't be blank"
 
-// The key that cows are listed by. Shorter first puts cow 9 before cow 10.
+// The key that cows are listed by. Fewer bytes first puts cow 9 before cow 10.
 pub fn cow_order(cow: Str) -> (Int, Str) { (cow.size, cow) }
 
+// The spec of `cow_order`.
 pub spec fn is_listed_before(a: Cow, b: Cow) -> Bool {
   a.size < b.size or (a.size == b.size and a < b)
 }

@@ -140,7 +140,8 @@ fn marked_number(measure: Measure, estimate: Estimate) -> Text {
   }
 }
 
-// Lists what makes the forecast less sure, or returns an empty text.
+// Lists the cows to sample and counts the later records, or returns an empty text if there are
+// none.
 pub fn describe_doubts(forecast: Forecast) -> Text {
   var rows = List<List<Text>>()
   for cow, estimates in forecast.herd {

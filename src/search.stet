@@ -35,7 +35,7 @@ fn Share.amount(self, measure: Measure) -> i128 {
 }
 
 // Returns the fewest cows whose diversion meets `band`, and of those lists, the one that loses the
-// least milk. It never empties the tank.
+// least milk, unless the budget runs out first. It never empties the tank.
 pub fn shortest_list(
   forecast: Forecast,
   band: Band,
@@ -50,7 +50,7 @@ pub fn shortest_list(
   tank = Blend.of(settled + shares)
 
   // Nobody should pour away the milk of a cow that was never sampled. A sample of any one measure
-  // counts, which is an open question in NOTES.md.
+  // counts, even if she's diverted for another.
   candidates = shares.filter(share => {
     Measure.all.any(measure => share.estimates.get(measure).source is not :last_tank)
   })
