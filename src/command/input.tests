@@ -85,6 +85,36 @@ test "a tank result from years ago is believed, and the best band needs no advic
   })
 }
 
+test "a wrong year is believed, in a sample or a collection" with scenarios {
+  (file, date) = each(("s.csv", "2027-01-05"), ("c.csv", "2027-01-06"))
+  with_demo(() => {
+    edit_file(file, date, date.replace("2027", "2026"))
+    expect_lines(plan(), ["Likely band: Standard\n"])
+    expect_warnings(plan(), [])
+  })
+}
+
+test "a limit on cells that's written per mL is taken as thousands" with scenarios {
+  with_demo(() => {
+    for limit in ["200", "250", "400"] { edit_file("t.json", ": {limit}", ": {limit}000") }
+    expect_lines(plan(), ["Likely band: Premium\n"])
+    expect_warnings(plan(), [])
+  })
+}
+
+test "two bare quotes in an extra column swallow the record between them" with scenarios {
+  with_demo(() => {
+    edit_file("s.csv", "\n", ",\n")
+    edit_file("s.csv", "cells,", "cells,note")
+    expect_lines(plan(), ["Likely band: Reduced\n"])
+
+    edit_file("s.csv", ",410,", ",410,\"")
+    edit_file("s.csv", ",1850,", ",1850,\"")
+    expect_lines(plan(), ["Likely band: Standard\n"])
+    expect_warnings(plan(), [])
+  })
+}
+
 // Text that's pasted from a web page or a PDF often has a no-break space, which can't be seen.
 test "a space of any kind around a name doesn't make her another cow" with scenarios {
   space = each(" ", "\u{a0}", "\u{2007}", "\u{202f}", "\u{3000}")
