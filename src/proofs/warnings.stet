@@ -23,8 +23,6 @@ pub proof fn disagreeing_marks_get_warnings(
     }
   } by {
     if milkings_of(cow, recent).max_by(milking => milking.time) is some(last) {
-      prove milkings_of(cow, recent).has(last) and last.cow == cow
-      prove every other in milkings_of(cow, recent) { other.time <= last.time }
       prove if releases.get(cow) is some(release) and not last.withhold and last.time < release {
         releases_call_for(:unmarked_before_release(last), recent, releases)
       }

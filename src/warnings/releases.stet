@@ -19,6 +19,7 @@ fn find_release_warnings(recent: ByCow, releases: Releases) -> List<Warning> {
   spec cows = recent.histories.map(history => history.cow)
   var warnings = List<Warning>()
   for at, history in recent.histories {
+    // So far, there are just the warnings of the cows before her, in order.
     invariant are_in_order(warnings)
     invariant every warning: Warning {
       warnings.has(warning)
@@ -29,20 +30,10 @@ fn find_release_warnings(recent: ByCow, releases: Releases) -> List<Warning> {
 
     release = releases.get(history.cow) else continue
     hers = compare_marks_with_release(history.milkings, release)
-    prove every warning: Warning {
-      hers.has(warning)
-        == (releases_call_for(warning, recent.milkings, releases)
-          and released_cow(warning) == history.cow)
-    }
 
     // Hers come after those of the cows before her.
     prove every earlier in warnings {
       released_cow(earlier) is some(named) and is_listed_before(named, history.cow)
-    }
-
-    prove every later in hers { released_cow(later) == history.cow }
-    prove every earlier in warnings {
-      every later in hers { comes_before(earlier, later) }
     }
 
     warnings += hers
